@@ -1,0 +1,60 @@
+// Scraps, which are what the player writes in place of words.
+
+pub type Scrap = Text where is_spelling(it), "Use only the letters a to z."
+
+pub fn is_spelling(text: Str) -> Bool { not text.is_empty() and text.bytes.all(is_letter) }
+
+fn is_letter(byte: u8) -> Bool { byte is 'a'..='z' }
+
+// Whether `word` has all of `letters` in order, perhaps with others between them. Each letter of
+// the word is either used or passed over.
+pub spec fn appear_in_order(letters: [u8], word: [u8]) -> Bool {
+  claim if result { letters.size <= word.size }
+  decreases word.size
+
+  if letters.is_empty() { return true }
+  if word.is_empty() { return false }
+  is_used = letters[0] == word[0] and appear_in_order(letters[1..], word[1..])
+  is_used or appear_in_order(letters, word[1..])
+}
+
+// The brief's rule: the word starts the same way as the scrap, and contains its letters in order.
+pub spec fn could_mean(scrap: [u8], word: [u8]) -> Bool {
+  scrap.size > 0 and word.size > 0 and scrap[0] == word[0] and appear_in_order(scrap, word)
+}
+
+pub fn fits(scrap: [u8], word: [u8]) -> Bool {
+  claim result == could_mean(scrap, word)
+
+  if scrap.is_empty() or word.is_empty() or scrap[0] != word[0] { return false }
+  var found = 0
+  for at, letter in word {
+    invariant 0 <= found <= scrap.size
+    invariant appear_in_order(scrap, word) == appear_in_order(scrap[found..], word[at..])
+
+    if found < scrap.size and scrap[found] == letter {
+      proof first_letter_can_go(scrap[found..], word[at + 1..])
+      found += 1
+    }
+  }
+
+  found == scrap.size
+}
+
+// This is why `fits` loses nothing by matching each letter as early as it can.
+pub proof fn first_letter_can_go(letters: [u8], word: [u8]) {
+  require letters.size > 0
+  claim if appear_in_order(letters, word) { appear_in_order(letters[1..], word) }
+
+  if word.size > 0 { first_letter_can_go(letters, word[1..]) }
+}
+
+// Reads a pad of notes. Capitals don't matter, and anything but a letter ends a scrap.
+pub fn scraps_in(pad: Str) -> List<Scrap> {
+  var spaced = ""
+  for byte in pad.lower_ascii().bytes {
+    spaced.push(if is_letter(byte) { byte } else { ' ' })
+  }
+
+  spaced.words().list().filter_map(word => Scrap.of(word))
+}

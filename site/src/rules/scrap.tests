@@ -1,0 +1,17 @@
+expect fits("cstmr", "customer")
+expect fits("customer", "customer")
+expect fits("c", "customer")
+
+// The first letter has to be the same, the rest have to be in order, and each is used only once.
+expect not fits("stmr", "customer")
+expect not fits("cmts", "customer")
+expect not fits("cuss", "customer")
+expect not fits("", "customer")
+
+expect scraps_in("Dr  sr,\nthnk u.") == ["dr", "sr", "thnk", "u"]
+expect scraps_in("a1b—c") == ["a", "b", "c"]
+expect scraps_in(" 42 ?! ").is_empty()
+
+test "scraps that are written with spaces between them read back the same" (scraps: List<Scrap>) {
+  expect scraps_in(scraps.join(" ")) == scraps
+}
