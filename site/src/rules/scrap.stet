@@ -1,6 +1,7 @@
 // Scraps, which are what the player writes in place of words.
 
 pub type Scrap = Text where is_spelling(it), "Use only the letters a to z."
+pub type Word = Text where is_spelling(it), "Use only the letters a to z."
 
 pub fn is_spelling(text: Str) -> Bool { not text.is_empty() and text.bytes.all(is_letter) }
 

@@ -1,0 +1,55 @@
+// The private abbreviations that the player has taught the typist.
+import json { Json }
+import ./scrap { Scrap, Word }
+
+pub const max_lessons = 5
+
+pub data Lesson { key scrap: Scrap, word: Word }
+pub Lesson is Json
+
+pub type Refusal = full | taken(word: Text)
+
+pub type Notebook { pub readonly lessons: List<Lesson> = [] }
+  claim @lessons.size <= max_lessons
+  // No abbreviation has two meanings.
+  // allow(slow-guard): The claim above keeps the list to a few lessons.
+  claim every later in 0..@lessons.size {
+    every earlier in 0..later { @lessons[earlier].scrap != @lessons[later].scrap }
+  }
+
+pub Notebook is Json
+
+pub fn Notebook.new() -> Notebook { Notebook {} }
+
+pub fn Notebook.is_full(self) -> Bool { @lessons.size == max_lessons }
+
+pub fn Notebook.meaning(self, scrap: Str) -> Text? {
+  claim every lesson in @lessons {
+    if lesson.scrap == scrap { result == lesson.word }
+  }
+
+  claim (result is none) == (every lesson in @lessons { lesson.scrap != scrap })
+
+  lesson = try @lessons.first_where(lesson => lesson.scrap == scrap)
+  lesson.word
+}
+
+// Returns the reason if she won't learn it. An old lesson is never replaced unless it's forgotten.
+pub fn Notebook.teach(edit self, lesson: Lesson) -> Refusal? {
+  spec is_new = every known in old @lessons { known.scrap != lesson.scrap }
+  claim (result is none) == (is_new and old @lessons.size < max_lessons)
+  claim if result is none { @lessons == old @lessons + [lesson] } else { identical(self, old self) }
+
+  if @meaning(lesson.scrap) is some(word) { return :taken(word) }
+  if @is_full() { return :full }
+  @lessons.push(lesson)
+  none
+}
+
+pub fn Notebook.forget(edit self, scrap: Str) {
+  claim every lesson in @lessons { lesson.scrap != scrap and (old @lessons).has(lesson) }
+  claim every lesson in old @lessons { lesson.scrap == scrap or @lessons.has(lesson) }
+
+  at = @lessons.find_where(lesson => lesson.scrap == scrap) else return
+  _ = @lessons.remove(at)
+}
