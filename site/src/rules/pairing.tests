@@ -1,0 +1,30 @@
+import ./letter { tokens_of }
+import ./notebook { Lesson }
+import ./scrap { scraps_in }
+
+fn paired(said: Str, pad: Str, notebook: Notebook = Notebook()) -> Text {
+  (tokens, scraps) = (tokens_of(said), scraps_in(pad))
+  pairs = pair_up(tokens, scraps, (t, s) => likeness(tokens[t].word, scraps[s], notebook))
+  pairs.map(pair => "{pair.token()?.word else "_"}={pair.scrap() else "_"}").join(" ")
+}
+
+expect paired("", "") == ""
+expect paired("Dear Sir", "") == "dear=_ sir=_"
+expect paired("", "dr") == "_=dr"
+
+// A skipped word or an extra scrap doesn't disturb the rest.
+expect paired("We regret the delay", "w t dly") == "we=w regret=_ the=t delay=dly"
+expect paired("We regret it", "w oops rgrt it") == "we=w _=oops regret=rgrt it=it"
+
+// A slip of the fingers still stands for the word in its place.
+expect paired("Thank you for it", "thnk u fr it") == "thank=thnk you=u for=fr it=it"
+expect paired("We regret the delay", "w tje dly") == "we=w regret=_ the=tje delay=dly"
+
+// A scrap that could be for either of two words goes to the first.
+expect paired("the cat the dog", "t") == "the=t cat=_ the=_ dog=_"
+
+test "a private abbreviation is paired with its word" {
+  var notebook = Notebook()
+  _ = notebook.teach(Lesson { scrap: "z", word: "trombones" })
+  expect paired("our trombones", "z", notebook: notebook) == "our=_ trombones=z"
+}
