@@ -1,0 +1,35 @@
+import ./letter { tokens_of }
+import ./scrap { scraps_in }
+
+// This earns 2 cents for a pad of "the", and 4 for "t".
+fn sheet_of(day: Day, pad: Str) -> Sheet {
+  Sheet { day, tokens: tokens_of("The"), scraps: scraps_in(pad), notebook: Notebook() }
+}
+
+fn work_week(edit career: Career, pace: Pace, pad: Str) {
+  career.week = Week(1, pace)
+  for day in Day.all { expect career.file(1, sheet_of(day, pad)) }
+}
+
+test "only today's letter of this week can be filed" {
+  var career = Career {}
+  expect not career.file(1, sheet_of(:monday, "t"))
+  career.week = Week(1, :stride)
+  expect not career.file(2, sheet_of(:monday, "t"))
+  expect not career.file(1, sheet_of(:tuesday, "t"))
+  expect career.file(1, sheet_of(:monday, "t"))
+  expect not career.file(1, sheet_of(:monday, "the"))
+  expect career.week?.today() == :tuesday
+  expect career.week?.daily_cents() == some([4])
+  expect career.best_cents(:stride) is none
+}
+
+test "the best whole week is kept for each pace" {
+  var career = Career {}
+  work_week(edit career, :stride, "the")
+  expect career.best_cents(:stride) == 10
+  work_week(edit career, :stride, "t")
+  work_week(edit career, :stride, "")
+  work_week(edit career, :stroll, "the")
+  expect Pace.all.map(pace => career.best_cents(pace)) == [some(10), some(20), none]
+}
