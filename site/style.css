@@ -17,6 +17,7 @@
   --serif: Georgia, "Iowan Old Style", "Liberation Serif", serif;
   --typewriter: "Courier Prime", "Courier New", "Liberation Mono", monospace;
   --font-heading: var(--serif);
+  --font-size: 15px;
   --radius: 6px;
 }
 
@@ -35,3 +36,26 @@ body { background: none; }
 
 .office > header { display: flex; align-items: center; gap: 6px 20px; color: var(--cream); }
 .office h1 { margin: 0; font-size: clamp(1.4rem, 4vw, 2rem); font-style: italic; white-space: nowrap; }
+.office main, .column { display: grid; grid-template-columns: minmax(0, 1fr); gap: 16px; align-content: start; }
+.thirds { display: grid; grid-template-columns: repeat(auto-fit, minmax(min(300px, 100%), 1fr)); gap: 16px; }
+
+/* A piece of paper on the desk. */
+.sheet {
+  display: flex;
+  flex-direction: column;
+  align-items: stretch;
+  gap: 12px;
+  min-width: 0;
+  max-width: none;
+  padding: 18px 20px;
+  border-radius: 4px;
+  background: var(--paper);
+  color: var(--ink);
+  box-shadow: var(--lift);
+}
+.sheet h2 { margin: 0; font: bold 1.35rem / 1.25 var(--serif); letter-spacing: 0; }
+.office p { margin: 0; }
+
+.handwriting { color: var(--blue-pen); font-family: var(--serif); font-style: italic; }
+.typewritten { font-family: var(--typewriter); font-weight: bold; }
+button.large { width: 100%; min-height: 46px; margin-top: auto; font-size: 1.05rem; }

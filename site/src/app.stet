@@ -1,12 +1,13 @@
-import ./scene/stage { Stage }
+import ./game
+import ./views/title { Title }
 
 view Page() {
-  <div class="office light">
+  <div id="top" class="office light">
     <header><h1>"Take a Letter"</h1></header>
     <main>
-      <Stage mood={:waiting} activity={:reading} calendar="Monday">
-        "You must be the new secretary. I talk, you scribble, Miss Pym types. Do keep up."
-      </Stage>
+      match game.screen {
+        :title | :desk => <Title/>
+      }
     </main>
   </div>
 }

@@ -20,3 +20,8 @@ pub fn guess(scrap: Str, words: [Text]) -> Text? {
 
   words.first_where(word => fits(scrap, word))
 }
+
+// All the words that she chooses among, to show a player why she guessed as she did.
+pub fn candidates(scrap: Str, words: [Text]) -> List<Text> {
+  words.filter(word => fits(scrap, word))
+}
