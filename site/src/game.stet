@@ -1,12 +1,19 @@
 // What's saved, which screen is showing, and the moves between screens.
 import storage
-import ./rules/career { Career, Week }
+import widgets/toasts
+import ./rules/career { Career, Sheet, Week }
+import ./rules/letter { Token }
 import ./rules/notebook { Notebook }
+import ./rules/phrases { Day }
+import ./rules/scrap { scraps_in }
 import ./rules/timetable { Pace }
 
-pub type Screen = title | desk
+// All that a dictation needs is fixed when it starts, so that another tab can't change it midway.
+pub data Assignment { seed: Int, day: Day, tokens: List<Token>, speed: Int, notebook: Notebook }
 
-pub var screen = Screen.title
+pub type Screen = desk | dictation(Assignment)
+
+pub var screen = Screen.desk
 
 live saved_notebook = storage.slot("notebook", Notebook())
 live saved_career = storage.slot("career", Career {})
@@ -21,6 +28,36 @@ pub fn go_to(next: Screen) {
 
 pub fn start_week(pace: Pace) {
   week = Week(Random.below(1_000_000_000), pace)
-  @saved_career.change(it => it.week = copy week)
+  @saved_career.change(it => {
+    it.week = copy week
+    it.last_pace = pace
+  })
+
+  go_to(:desk)
+}
+
+pub fn take_letter(week: Week, day: Day) {
+  go_to(:dictation(Assignment {
+    seed: week.seed,
+    day,
+    tokens: week.letter(day),
+    speed: week.pace.speed(day),
+    notebook: @notebook,
+  }))
+}
+
+pub fn hand_in(pad: Str) {
+  :dictation(assignment) = copy @screen else return
+  sheet = Sheet {
+    day: assignment.day,
+    tokens: assignment.tokens,
+    scraps: scraps_in(pad),
+    notebook: assignment.notebook,
+  }
+
+  if not @saved_career.change(it => it.file(assignment.seed, sheet)) {
+    toasts.show("The week has moved on in another tab, so this letter won't be paid for.")
+  }
+
   go_to(:desk)
 }

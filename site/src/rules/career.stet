@@ -43,7 +43,7 @@ pub data Payday { pace: Pace, cents: Int }
 pub Payday is Json
 
 // `records` has the best week at each pace.
-pub data Career { week: Week? = none, records: List<Payday> = [] }
+pub data Career { week: Week? = none, last_pace: Pace = :stride, records: List<Payday> = [] }
 pub Career is Json
 
 pub fn Career.best_cents(self, pace: Pace) -> Int? {

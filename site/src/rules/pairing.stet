@@ -74,3 +74,11 @@ fn best_totals(
 
   best
 }
+
+// How many words the player has got past, whether by writing them or by skipping them. It takes no
+// account of what the typist will make of the scraps, so it gives nothing away.
+pub fn words_covered(tokens: [Token], scraps: [Scrap], notebook: Notebook) -> Int {
+  pairs = pair_up(tokens, scraps, (t, s) => likeness(tokens[t].word, scraps[s], notebook))
+  last = pairs.find_last_where(pair => pair is :both(_, _)) else return 0
+  pairs[..last + 1].count(pair => pair.token() is not none)
+}

@@ -28,3 +28,11 @@ test "a private abbreviation is paired with its word" {
   _ = notebook.teach(Lesson { scrap: "z", word: "trombones" })
   expect paired("our trombones", "z", notebook: notebook) == "our=_ trombones=z"
 }
+
+test "the player's place is after the last word that has a scrap" {
+  tokens = tokens_of("Thank you for the order")
+  places = ["", "th", "th fr", "th y fr t ordr more"].map(
+    pad => words_covered(tokens, scraps_in(pad), Notebook())
+  )
+  expect places == [0, 1, 3, 5]
+}

@@ -4,12 +4,12 @@
 // same all week, which makes them worth teaching. A test checks that the typist knows every word.
 import json { Json }
 
-pub table Day | title: Str  | subject: Str {
-  monday      | "Monday"    | "The sales pitch"
-  tuesday     | "Tuesday"   | "A slight delay"
-  wednesday   | "Wednesday" | "The complaint"
-  thursday    | "Thursday"  | "Money is owed"
-  friday      | "Friday"    | "All is forgiven"
+pub table Day | title: Str  | subject: Str      | greeting: Str {
+  monday      | "Monday"    | "The sales pitch" | "Pencil ready? I smell a customer."
+  tuesday     | "Tuesday"   | "A slight delay"  | "They ordered! Now, has anyone seen the stock?"
+  wednesday   | "Wednesday" | "The complaint"   | "It arrived, and still they aren't happy."
+  thursday    | "Thursday"  | "Money is owed"   | "Not one cent! I shall be very firm indeed."
+  friday      | "Friday"    | "All is forgiven" | "They've bought us. Quick, something friendly."
 }
 
 pub Day is Json

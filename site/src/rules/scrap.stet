@@ -59,3 +59,8 @@ pub fn scraps_in(pad: Str) -> List<Scrap> {
 
   spaced.words().list().filter_map(word => Scrap.of(word))
 }
+
+// The same, without a last scrap that's still being written.
+pub fn finished_scraps_in(pad: Str) -> List<Scrap> {
+  scraps_in(pad.lower_ascii().trim_end_chars(ascii_set_where(is_letter)))
+}

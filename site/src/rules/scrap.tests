@@ -15,3 +15,6 @@ expect scraps_in(" 42 ?! ").is_empty()
 test "scraps that are written with spaces between them read back the same" (scraps: List<Scrap>) {
   expect scraps_in(scraps.join(" ")) == scraps
 }
+
+expect finished_scraps_in("dr sR") == ["dr"]
+expect finished_scraps_in("dr sr,") == ["dr", "sr"]

@@ -34,7 +34,7 @@ view TheJob() {
 }
 
 view NewWeek() {
-  var pace = game.career.week?.pace else Pace.stride
+  var pace = game.career.last_pace
 
   <form class="sheet" on.submit={game.start_week(@pace)}>
     <h2>"How fast does he pace?"</h2>

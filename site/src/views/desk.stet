@@ -1,0 +1,40 @@
+// The screen between letters, which is the title screen until a week has begun.
+import ../game
+import ../rules/career { Week }
+import ../rules/letter { cast_for }
+import ../rules/phrases { Day }
+import ../rules/tally { cents_per_letter_saved, cents_per_word }
+import ../scene/stage { Stage }
+import ./title { Title }
+import ./trial { Trial }
+
+pub view Desk() {
+  if game.career.week is some(week) and week.today() is some(day) {
+    <Stage mood={:waiting} activity={:sitting} calendar={day.title}><p>{day.greeting}</p></Stage>
+    <div class="thirds">
+      <Briefing week={week} day={day}/>
+      <Trial/>
+    </div>
+  } else {
+    <Title/>
+  }
+}
+
+view Briefing(week: Week, day: Day) {
+  cast = cast_for(week.seed)
+
+  <section class="sheet">
+    <h2>"{day.title}: {day.subject}"</h2>
+    <p class="memo">
+      "A letter to "<b>{cast.client}</b>" about "<b>{cast.goods}</b>". "
+      "It's {week.letter(day).size} words long, at {week.pace.speed(day)} words a minute."
+    </p>
+    <p class="wages">
+      "You earn {cents_per_word}¢ for each word that she gets right, and {cents_per_letter_saved}¢ more for each letter that you left out of it."
+    </p>
+    <p class="hint">
+      "Put a space after each scrap. Skip capitals and punctuation, and if you fall behind, skip words."
+    </p>
+    <button class="primary large" on.click={game.take_letter(week, day)}>"Take the letter"</button>
+  </section>
+}

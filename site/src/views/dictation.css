@@ -1,0 +1,66 @@
+/* The newest lines stay in view, and older ones roll off the top. */
+.speech {
+  display: flex;
+  flex-direction: column;
+  justify-content: flex-end;
+  height: calc(var(--lines, 2) * 1.45em);
+  overflow: hidden;
+  font-size: 1.25em;
+  line-height: 1.45;
+}
+.speech p { flex: none; min-height: 100%; }
+.aside { color: var(--faint-ink); font-style: italic; }
+
+.word { display: inline-block; margin: 0 -0.12em; padding: 0 0.12em; border-radius: 6px; }
+.word.taken { color: #a8a08d; }
+.word.next { background: #fbe29a; }
+.word.fading { animation: fade 2.5s ease-in forwards; }
+.word.gone { visibility: hidden; }
+
+@keyframes fade { to { opacity: 0.15; } }
+
+.pad { position: relative; padding-top: 26px; background: #f7f1c9; }
+
+/* The wire binding. */
+.pad::before {
+  content: "";
+  position: absolute;
+  inset: -7px 18px auto;
+  height: 22px;
+  background:
+    linear-gradient(90deg, transparent 10px, #b9bcb8 10px 14px, transparent 14px) 0 0 / 24px 17px round no-repeat,
+    radial-gradient(circle at 50% 16px, var(--blotter) 4px, transparent 4.5px) 0 0 / 24px 22px round no-repeat;
+}
+
+.page { position: relative; }
+
+textarea {
+  --line: 2.25rem;
+  display: block;
+  width: 100%;
+  height: calc(var(--line) * 4);
+  padding: 0 8px 0 44px;
+  border: 0;
+  border-radius: 0;
+  outline: 0;
+  background:
+    linear-gradient(90deg, transparent 30px, #e0968a 30px 32px, transparent 32px),
+    linear-gradient(transparent calc(100% - 1px), #a9c2c4 0) 0 0 / 100% var(--line) local;
+  box-shadow: none;
+  font-size: 1.5rem;
+  line-height: var(--line);
+  word-spacing: 0.25em;
+  resize: none;
+  field-sizing: fixed;
+}
+
+.resume { position: absolute; top: 50%; left: 50%; padding: 0.7rem 1.6rem; font-size: 1.1rem; translate: -50% -50%; }
+footer { display: flex; align-items: center; gap: 14px; }
+progress { flex: 1; min-width: 0; }
+.lag, .last-call { min-width: 8em; text-align: right; font-variant-numeric: tabular-nums; }
+.last-call { color: var(--red-pencil); font-weight: bold; }
+
+@media (max-width: 700px) {
+  .speech { --lines: 3; font-size: 1.1em; }
+  textarea { --line: 1.8rem; height: calc(var(--line) * 3); font-size: 1.2rem; }
+}

@@ -1,0 +1,106 @@
+import test_tabs { css, open_tab, role, wait }
+import ../helpers { monday, open_week }
+
+with test_tabs
+
+test "a week begins at the chosen pace" {
+  tab = open_tab("/")
+  tab.click("Stampede")
+  tab.click("Start the week")
+  expect tab.is_visible("Monday: The sales pitch")
+  expect tab.has_text(css(".memo"), "at 85 words a minute")
+}
+
+test "the briefing describes the letter that he then dictates" {
+  tab = open_week()
+  expect tab.texts(css(".memo"))
+    == ["A letter to Captain Babcock about trombones. It's 29 words long, at 60 words a minute."]
+  tab.click("Take the letter")
+  expect tab.is_focused("Your pad") and tab.is_visible("Ahem. Take a letter!")
+
+  var heard = List<Text>()
+  for _ in 0..220 {
+    wait(200ms)
+    if tab.count(css(".word")) > heard.size { heard.push(tab.texts(css(".word:last-of-type"))[0]) }
+  }
+
+  expect heard.join(" ") == monday
+}
+
+test "his words fade, and the player's place moves on with each finished scrap" {
+  tab = open_week()
+  tab.click("Take the letter")
+  wait(7s)
+  expect tab.texts(css(".word")) == ["Dear", "Captain", "Babcock,", "I"]
+  expect tab.texts(css(".fading")) == ["Dear"]
+  expect tab.texts(css(".next")) == ["Dear"] and tab.is_visible("4 words behind")
+
+  tab.type("Your pad", "dr bab")
+  expect tab.texts(css(".next")) == ["Captain"]
+  tab.type("Your pad", "dr bab ")
+  expect tab.texts(css(".next")) == ["I"] and tab.is_visible("Keeping up")
+  wait(2500ms)
+  expect tab.texts(css(".word")) == ["Captain", "Babcock,", "I", "understand", "that"]
+}
+
+test "a pause stops the clock, hides his words and locks the pad" {
+  tab = open_week()
+  tab.click("Take the letter")
+  wait(3500ms)
+  tab.type("Your pad", "dr ")
+  match each("key", "button", "blur") {
+    "key" => tab.press("escape")
+    "button" => tab.click("Pause")
+    else => tab.click(css("h1"))
+  }
+
+  wait(5m)
+  expect tab.count(css(".word")) == 0 and tab.is_disabled("Your pad")
+  tab.click("Carry on")
+  expect tab.texts(css(".word")) == ["Dear", "Captain"]
+  expect tab.is_focused("Your pad") and tab.value("Your pad") == "dr "
+}
+
+test "time in a hidden tab doesn't count" {
+  tab = open_week()
+  tab.click("Take the letter")
+  wait(1s)
+  tab.hide()
+  wait(5m)
+  tab.show()
+  wait(200ms)
+  expect tab.count(css(".word")) == 0 and tab.is_visible("Your pad")
+}
+
+test "the pad is taken seven seconds after he stops" {
+  tab = open_week()
+  tab.click("Take the letter")
+  wait(42s)
+  expect not tab.is_visible("Hand it in")
+  wait(1500ms)
+  expect tab.texts(role(:timer)) == ["7 s left"] and tab.is_visible("Hand it in")
+  wait(6s)
+  expect tab.is_visible("Your pad")
+  wait(1s)
+  expect not tab.is_visible("Your pad")
+}
+
+test "Enter hands the letter in only once the last word is written" {
+  tab = open_week()
+  tab.click("Take the letter")
+  wait(44s)
+  tab.type("Your pad", "mdst dpst")
+  tab.press("enter")
+  expect tab.is_visible("Your pad")
+  tab.type("Your pad", "mdst dpst yrs fthfl")
+  tab.press("enter")
+  expect not tab.is_visible("Your pad")
+}
+
+test "a reload in the middle of a letter goes back to that day's briefing" {
+  tab = open_week()
+  tab.click("Take the letter")
+  wait(10s)
+  tab.reload()
+  expect tab.is_visible("Monday: The sales pitch")
+}
