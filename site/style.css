@@ -59,3 +59,10 @@ body { background: none; }
 .handwriting { color: var(--blue-pen); font-family: var(--serif); font-style: italic; }
 .typewritten { font-family: var(--typewriter); font-weight: bold; }
 button.large { width: 100%; min-height: 46px; margin-top: auto; font-size: 1.05rem; }
+
+/* A letter, with a narrower column beside it. */
+.spread { display: grid; grid-template-columns: minmax(0, 1fr) minmax(0, 400px); gap: 16px; align-items: start; outline: 0; }
+
+@media (max-width: 860px) {
+  .spread { grid-template-columns: minmax(0, 1fr); }
+}

@@ -2,6 +2,7 @@ import widgets/toasts
 import ./game
 import ./views/desk { Desk }
 import ./views/dictation { Dictation }
+import ./views/finished { Finished }
 
 view Page() {
   <div id="top" class="office light">
@@ -10,6 +11,7 @@ view Page() {
       match game.screen {
         :desk => <Desk/>
         :dictation(assignment) => <Dictation assignment={assignment}/>
+        :finished(sheet) => <Finished sheet={sheet}/>
       }
     </main>
     <toasts.ToastList/>

@@ -11,7 +11,7 @@ import ./rules/timetable { Pace }
 // All that a dictation needs is fixed when it starts, so that another tab can't change it midway.
 pub data Assignment { seed: Int, day: Day, tokens: List<Token>, speed: Int, notebook: Notebook }
 
-pub type Screen = desk | dictation(Assignment)
+pub type Screen = desk | dictation(Assignment) | finished(Sheet)
 
 pub var screen = Screen.desk
 
@@ -59,5 +59,5 @@ pub fn hand_in(pad: Str) {
     toasts.show("The week has moved on in another tab, so this letter won't be paid for.")
   }
 
-  go_to(:desk)
+  go_to(:finished(sheet))
 }

@@ -20,3 +20,10 @@ pub fn take_letter(tab: BrowserTab, pad: Str) {
   tab.paste("Your pad", pad)
   wait(80s)
 }
+
+// A pad for Monday. "cptn", "dept" and "cust" are misread, "foreman" is missed and "qzx" is extra.
+// Of the 25 words that are right, "yr", "rcvs" and "t" save 8 letters.
+pub const untidy_pad = """
+  dear cptn babcock i understand that yr dept requires trombones every cust rcvs t personal
+  attention of our please qzx return the coupon with a modest deposit yours faithfully
+  """

@@ -16,8 +16,10 @@ pub Token is Json
 
 // Gives this token's capital to a word that stands in its place.
 pub fn Token.dress(self, word: Str) -> Text {
-  if @is_capital or word == "i" { word[..1].upper_ascii() + word[1..] } else { Text(word) }
+  if @is_capital or word == "i" { capitalized(word) } else { Text(word) }
 }
+
+pub fn capitalized(word: Str) -> Text { word[..1].upper_ascii() + word[1..] }
 
 pub fn Token.text(self) -> Text { @dress(@word) + @punctuation }
 

@@ -26,10 +26,12 @@ fn letters_saved(entry: Entry) -> Int {
 
 pub fn Tally.words(self) -> Int { @right + @misread + @missed }
 
+pub fn Tally.wage(self) -> Int { @right * cents_per_word }
+
 // The bonus makes it worth leaving letters out, even for someone who could keep up without.
-pub fn Tally.cents(self) -> Int {
-  @right * cents_per_word + @letters_saved * cents_per_letter_saved
-}
+pub fn Tally.bonus(self) -> Int { @letters_saved * cents_per_letter_saved }
+
+pub fn Tally.cents(self) -> Int { @wage() + @bonus() }
 
 pub fn dollars(cents: Int) -> Text { "${cents / 100}.{(cents % 100).zero_pad(2)}" }
 

@@ -1,0 +1,154 @@
+// Miss Pym types the letter up, and then Mr Bellows reads it.
+import icons { Icon }
+import widgets/toasts
+import ../game
+import ../rules/career { Sheet }
+import ../rules/layout { plain_text, text_of, worst_howler }
+import ../rules/letter { capitalized }
+import ../rules/marking { Entry }
+import ../rules/phrases { Day }
+import ../rules/tally { Grade, Tally, dollars, tally }
+import ../scene/boss { Mood }
+import ../scene/stage { Stage }
+import ./typed_letter { Carriage, Legend, TypedLetter }
+
+const keystroke_time = 35ms
+
+// She stops after a misreading, to give the player time to enjoy it.
+const comic_pause = 400ms
+
+pub view Finished(sheet: Sheet) {
+  var carriage: Carriage? = Carriage {}
+  var shows_marks = true
+
+  live entries = sheet.entries()
+
+  task type_it_up {
+    run while @carriage is not none
+
+    for at, entry in copy @entries {
+      for characters in 0..=text_of(entry).size {
+        @carriage = Carriage { entry: at, characters }
+        await sleep(keystroke_time)
+      }
+
+      if entry is :misread(_) { await sleep(comic_pause) }
+    }
+
+    await sleep(comic_pause)
+    @carriage = none
+  }
+
+  // The player may still be scribbling as this screen appears. So the focus goes to no button, and
+  // a space doesn't scroll the page.
+  <div
+    class="spread"
+    tabindex="-1"
+    autofocus
+    on.keydown.space={if event.target_is_self { event.prevent_default() }}
+  >
+    <div class="column">
+      <TypedLetter
+        day={sheet.day}
+        entries={@entries}
+        carriage={@carriage}
+        is_marked={@carriage is none and @shows_marks}
+      >
+        if @carriage is none {
+          <footer>
+            if @shows_marks { <Legend/> }
+            <label><input type="checkbox" role="switch" checked={edit @shows_marks}/>"Marks"</label>
+            <CopyButton entries={@entries}/>
+          </footer>
+        }
+      </TypedLetter>
+    </div>
+    <div class="column">
+      if @carriage is some(place) {
+        <Stage mood={:waiting} activity={:typing} calendar={sheet.day.title}>
+          <p>"Type that up, Miss Pym. Exactly as it's written."</p>
+        </Stage>
+        <PadBeingRead entries={@entries} current={place.entry} on.skip={@carriage = none}/>
+      } else {
+        <Reaction day={sheet.day} entries={@entries}/>
+        <Wages day={sheet.day} total={tally(@entries)}/>
+      }
+    </div>
+  </div>
+}
+
+pub view CopyButton(entries: [Entry]) {
+  <button
+    class="small"
+    on.click={
+      if await Clipboard.write(plain_text(entries)) {
+        toasts.show("The letter is copied, just as she typed it.", kind: :success)
+      } else {
+        toasts.show("This browser wouldn't copy it.", kind: :error)
+      }
+    }
+  >
+    <Icon name={icons.clipboard_copy}/>"Copy"
+  </button>
+}
+
+view PadBeingRead(entries: [Entry], current: Int, on.skip) {
+  <section class="sheet pad">
+    <h2>"What you wrote"</h2>
+    <p class="handwriting">
+      for at, entry in entries key at {
+        scrap = entry.scrap() else continue
+        <span class.current={at == current}>{scrap}</span>
+        " "
+      }
+    </p>
+    <button class="large" on.click={on.skip()}>"Skip to the end"</button>
+  </section>
+}
+
+table mood_for(grade: Grade) -> Mood {
+  :framed or :signed => :pleased
+  :sent_anyway       => :waiting
+  :retype or :burn   => :furious
+}
+
+view Reaction(day: Day, entries: [Entry]) {
+  grade = tally(entries).grade()
+
+  <Stage mood={mood_for(grade)} activity={:sitting} calendar={day.title}>
+    <p class="remark" role="status">
+      if worst_howler(entries) is some(howler) {
+        "“{capitalized(howler.typed)}”? I said “{howler.token.dress(howler.token.word)}”! "
+      }
+      {grade.remark}
+    </p>
+  </Stage>
+}
+
+view Wages(day: Day, total: Tally) {
+  <section class="sheet">
+    <h2>"{day.title}'s wages"</h2>
+    <dl>
+      <div>
+        <dt>"{total.right} of {total.words()} words right"</dt>
+        <dd>{dollars(total.wage())}</dd>
+      </div>
+      <div>
+        <dt>"{total.letters_saved.with_noun("letter", "letters")} saved in those"</dt>
+        <dd>{dollars(total.bonus())}</dd>
+      </div>
+      <div>
+        <dt>"{total.misread} misread, {total.missed} missed, {total.stray} extra"</dt>
+        <dd>"—"</dd>
+      </div>
+      <div class="total"><dt>"Total"</dt><dd>{dollars(total.cents())}</dd></div>
+    </dl>
+    <button class="primary large" on.click={game.go_to(:desk)}>
+      if Day.all.get(Int(day) + 1) is some(next) {
+        "On to {next.title}"
+      } else {
+        "Collect your pay"
+      }
+    </button>
+  </section>
+}

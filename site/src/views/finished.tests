@@ -1,0 +1,90 @@
+import test_tabs { css, role, wait }
+import ../helpers { monday, open_week, take_letter, untidy_pad }
+
+with test_tabs
+
+test "each misreading is beside what he said and the shortest scrap" {
+  tab = open_week()
+  take_letter(tab, untidy_pad)
+  expect tab.texts(css(".misread .typed")) == ["Constipation", "desperate", "custard"]
+  expect tab.texts(css(".misread .said")) == ["Captain", "department", "customer"]
+  expect tab.texts(css(".misread .shortest")) == ["capi", "dpm", "csor"]
+  expect tab.texts(css(".missed")) == ["foreman."]
+  expect tab.texts(css(".stray")) == ["qzx"]
+}
+
+test "the scraps that are suggested there really work" {
+  tab = open_week()
+  take_letter(tab, "capi dpm csor")
+  expect tab.texts(css(".typed")) == ["Captain", "department", "customer"]
+  expect tab.count(css(".misread")) == 0
+}
+
+test "the wages add up, and the boss picks on the worst word" {
+  tab = open_week()
+  take_letter(tab, untidy_pad)
+  expect tab.texts(css("dt"))
+    == ["25 of 29 words right", "8 letters saved in those", "3 misread, 1 missed, 1 extra", "Total"]
+  expect tab.texts(css("dd")) == ["$0.50", "$0.08", "—", "$0.58"]
+  expect tab.texts(css(".stamp")) == ["Sent anyway"]
+  expect tab.texts(css(".remark"))[0].starts_with("“Constipation”? I said “Captain”! Post it")
+  tab.click("On to Tuesday")
+  expect tab.is_visible("Tuesday: A slight delay")
+}
+
+test "a letter that's written in full is perfect, but earns no bonus" {
+  tab = open_week()
+  take_letter(tab, monday)
+  expect tab.texts(css(".body")) == [monday]
+  expect tab.texts(css("dd")) == ["$0.58", "$0.00", "—", "$0.58"]
+  expect tab.texts(css(".stamp")) == ["Framed"]
+  expect tab.name_of(role(:img)).starts_with("Mr Bellows beams.")
+}
+
+test "an empty pad makes a page of missed words" {
+  tab = open_week()
+  take_letter(tab, " ")
+  expect tab.count(css(".missed")) == 29 and tab.texts(css(".stamp")) == ["Burn this"]
+  expect tab.name_of(role(:img)).starts_with("Mr Bellows is red in the face.")
+}
+
+test "she types a word at a time, and late keys don't skip her but the button does" {
+  tab = open_week()
+  tab.click("Take the letter")
+  tab.paste("Your pad", untidy_pad)
+  wait(44s)
+  tab.click("Hand it in")
+  wait(800ms)
+  expect tab.texts(css(".typed")) == ["Dear", "Constipation"]
+  expect tab.texts(css(".current")) == ["cptn"]
+  tab.press("space")
+  tab.press("enter")
+  expect tab.count(css(".stamp")) == 0
+  tab.click("Skip to the end")
+  wait(1s)
+  expect tab.count(css(".stamp")) == 1 and tab.count(css(".misread")) == 3
+}
+
+test "the letter can be read and copied without the marks" {
+  tab = open_week()
+  take_letter(tab, "dear cptn babcock i requires trombones yours")
+  tab.click("Marks")
+  expect tab.texts(css(".body")) == ["Dear Constipation Babcock, I requires trombones. Yours"]
+  tab.click("Copy")
+  expect tab.copied() == "Dear Constipation Babcock,\n\nI requires trombones.\n\nYours"
+}
+
+test "a letter that two tabs take at once is paid for once" {
+  first = open_week()
+  second = test_tabs.open_tab("/")
+  second.set_frame_rate(10)
+  first.click("Take the letter")
+  wait(1s)
+  second.click("Take the letter")
+  wait(52s)
+  expect second.is_visible(
+    "The week has moved on in another tab, so this letter won't be paid for."
+  )
+  second.reload()
+  expect second.is_visible("Tuesday: A slight delay")
+}
