@@ -3,7 +3,7 @@ import storage
 import widgets/toasts
 import ./rules/career { Career, Sheet, Week }
 import ./rules/letter { Token }
-import ./rules/notebook { Notebook }
+import ./rules/notebook { Lesson, Notebook, Refusal }
 import ./rules/phrases { Day }
 import ./rules/scrap { scraps_in }
 import ./rules/timetable { Pace }
@@ -61,3 +61,8 @@ pub fn hand_in(pad: Str) {
 
   go_to(:finished(sheet))
 }
+
+// Lessons are only given between letters.
+pub fn teach(lesson: Lesson) -> Refusal? { @saved_notebook.change(it => it.teach(lesson)) }
+
+pub fn forget(scrap: Str) { @saved_notebook.change(it => it.forget(scrap)) }

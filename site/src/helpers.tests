@@ -27,3 +27,9 @@ pub const untidy_pad = """
   dear cptn babcock i understand that yr dept requires trombones every cust rcvs t personal
   attention of our please qzx return the coupon with a modest deposit yours faithfully
   """
+
+pub fn teach(tab: BrowserTab, scrap: Str, word: Str) {
+  tab.type("Scrap", scrap)
+  tab.type("Means", word)
+  tab.press_in("Means", "enter")
+}

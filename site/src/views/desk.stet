@@ -5,6 +5,7 @@ import ../rules/letter { cast_for }
 import ../rules/phrases { Day }
 import ../rules/tally { cents_per_letter_saved, cents_per_word }
 import ../scene/stage { Stage }
+import ./lessons { Lessons }
 import ./title { Title }
 import ./trial { Trial }
 
@@ -13,6 +14,7 @@ pub view Desk() {
     <Stage mood={:waiting} activity={:sitting} calendar={day.title}><p>{day.greeting}</p></Stage>
     <div class="thirds">
       <Briefing week={week} day={day}/>
+      <Lessons/>
       <Trial/>
     </div>
   } else {
