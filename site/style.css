@@ -34,6 +34,9 @@ body { background: none; }
   background: none;
 }
 
+/* The look's grays are too cold for this paper. */
+.office { --secondary: #e9dfc3; --muted: #f1e9d2; --accent: #f1e9d2; --border: var(--rule); }
+
 .office > header { display: flex; align-items: center; gap: 6px 20px; color: var(--cream); }
 .office h1 { margin: 0; font-size: clamp(1.4rem, 4vw, 2rem); font-style: italic; white-space: nowrap; }
 .office main, .column { display: grid; grid-template-columns: minmax(0, 1fr); gap: 16px; align-content: start; }
@@ -60,9 +63,10 @@ body { background: none; }
 .typewritten { font-family: var(--typewriter); font-weight: bold; }
 button.large { width: 100%; min-height: 46px; margin-top: auto; font-size: 1.05rem; }
 
-/* A letter, with a narrower column beside it. */
-.spread { display: grid; grid-template-columns: minmax(0, 1fr) minmax(0, 400px); gap: 16px; align-items: start; outline: 0; }
+/* A letter, with a narrower column beside it and perhaps a table below. */
+.spread { display: grid; grid-template-columns: minmax(0, 1fr); gap: 16px; align-items: start; outline: 0; }
 
-@media (max-width: 860px) {
-  .spread { grid-template-columns: minmax(0, 1fr); }
+@media (min-width: 900px) {
+  .spread { grid-template: auto 1fr / minmax(0, 1fr) 400px; }
+  .spread > .column { grid-area: 1 / 2 / 3; }
 }

@@ -15,6 +15,7 @@
   color: var(--ink);
   font: clamp(1.05rem, 0.7rem + 1.6cqi, 1.5rem) / 1.4 var(--serif);
 }
+.bubble > :global(p) { text-align: center; }
 
 /* The height never drops below the drawing's own, so its top, with the bubble's tail, isn't cropped. */
 svg {

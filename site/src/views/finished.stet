@@ -3,13 +3,15 @@ import icons { Icon }
 import widgets/toasts
 import ../game
 import ../rules/career { Sheet }
-import ../rules/layout { plain_text, text_of, worst_howler }
+import ../rules/layout { misreadings, plain_text, text_of, worst_howler }
 import ../rules/letter { capitalized }
 import ../rules/marking { Entry }
 import ../rules/phrases { Day }
 import ../rules/tally { Grade, Tally, dollars, tally }
 import ../scene/boss { Mood }
 import ../scene/stage { Stage }
+import ./corrections { Corrections }
+import ./lessons { Lessons }
 import ./typed_letter { Carriage, Legend, TypedLetter }
 
 const keystroke_time = 35ms
@@ -22,6 +24,7 @@ pub view Finished(sheet: Sheet) {
   var shows_marks = true
 
   live entries = sheet.entries()
+  live mistakes = misreadings(@entries)
 
   task type_it_up {
     run while @carriage is not none
@@ -47,22 +50,20 @@ pub view Finished(sheet: Sheet) {
     autofocus
     on.keydown.space={if event.target_is_self { event.prevent_default() }}
   >
-    <div class="column">
-      <TypedLetter
-        day={sheet.day}
-        entries={@entries}
-        carriage={@carriage}
-        is_marked={@carriage is none and @shows_marks}
-      >
-        if @carriage is none {
-          <footer>
-            if @shows_marks { <Legend/> }
-            <label><input type="checkbox" role="switch" checked={edit @shows_marks}/>"Marks"</label>
-            <CopyButton entries={@entries}/>
-          </footer>
-        }
-      </TypedLetter>
-    </div>
+    <TypedLetter
+      day={sheet.day}
+      entries={@entries}
+      carriage={@carriage}
+      is_marked={@carriage is none and @shows_marks}
+    >
+      if @carriage is none {
+        <footer>
+          if @shows_marks { <Legend/> }
+          <label><input type="checkbox" role="switch" checked={edit @shows_marks}/>"Marks"</label>
+          <CopyButton entries={@entries}/>
+        </footer>
+      }
+    </TypedLetter>
     <div class="column">
       if @carriage is some(place) {
         <Stage mood={:waiting} activity={:typing} calendar={sheet.day.title}>
@@ -72,8 +73,10 @@ pub view Finished(sheet: Sheet) {
       } else {
         <Reaction day={sheet.day} entries={@entries}/>
         <Wages day={sheet.day} total={tally(@entries)}/>
+        <Lessons/>
       }
     </div>
+    if @carriage is none and not @mistakes.is_empty() { <Corrections misreadings={@mistakes}/> }
   </div>
 }
 

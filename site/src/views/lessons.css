@@ -16,5 +16,7 @@ li {
 li .note { display: inline-block; font-size: 0.85rem; }
 li button { position: absolute; top: 50%; right: 0; translate: 0 -50%; }
 
-form { display: grid; grid-template-columns: minmax(0, 2fr) minmax(0, 3fr) auto; align-items: end; gap: 8px; margin-top: auto; }
+form { display: grid; grid-template-columns: minmax(0, 2fr) minmax(0, 3fr) auto; align-items: start; gap: 8px; margin-top: auto; }
+form > button { margin-top: 1.8rem; }
+form > label { gap: 0; line-height: 1.8rem; }
 form :global(input) { width: 100%; min-width: 0; }

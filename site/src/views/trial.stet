@@ -34,7 +34,7 @@ pub view Trial(example: Str = "") {
 
 fn reason(scrap: Str) -> Text {
   if scrap.is_empty() {
-    return "She knows {vocabulary.size.with_commas()} words. Few are business."
+    return "She knows {vocabulary.size.with_commas()} words, and thinks that the business ones are rare."
   }
 
   if game.notebook.meaning(scrap) is not none { return "“{scrap}” is in her notebook." }

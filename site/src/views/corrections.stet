@@ -1,0 +1,82 @@
+// A letter's misreadings as a table, from which a scrap can be taught with one click.
+import fields
+import extra/data_table
+import widgets/toasts
+import ../game
+import ../rules/marking { Misreading }
+import ../rules/notebook { Lesson }
+import ../rules/scrap { Scrap, Word }
+import ../rules/shortest { shortest_scrap }
+import ../rules/typist { expand }
+import ./lessons { explain }
+
+data Correction { id: Text, said: Word, wrote: Scrap, typed: Text, shortest: Text? }
+Correction is fields.Fields
+
+pub view Corrections(misreadings: [Misreading]) {
+  live rows = List.filled_by(misreadings.size, at => correction(at, misreadings[at]))
+  live columns = [
+    data_table.column("said", "He said", width: 150),
+    data_table.column("wrote", "You wrote"),
+    data_table.column("typed", "She typed", width: 170),
+    data_table.column("shortest", "Shortest"),
+    data_table.column("lesson", "Keep yours?", sortable: false, has_data: false),
+  ]
+  live table = data_table.table(@rows, row => row.id, @columns, is_paged: false)
+
+  <section class="sheet">
+    <h2>"What went wrong"</h2>
+    <data_table.Table table={@table} label="Misreadings">
+      view cell(row, field) {
+        match field {
+          "said" => "{row.said}"
+          "wrote" => <span class="handwriting">{row.wrote}</span>
+          "typed" => <span class="typewritten">{row.typed}</span>
+          "shortest" => <Shortest row={row}/>
+          else => <TeachButton lesson={Lesson { scrap: row.wrote, word: row.said }}/>
+        }
+      }
+    </data_table.Table>
+  </section>
+}
+
+fn correction(at: Int, misreading: Misreading) -> Correction {
+  Correction {
+    id: "{at}",
+    said: misreading.token.word,
+    wrote: misreading.scrap,
+    typed: misreading.typed,
+    shortest: misreading.shortest,
+  }
+}
+
+// A lesson that's given after the letter can spoil its suggestion, or improve on it.
+view Shortest(row: Correction) {
+  live now = shortest_scrap(row.said, game.notebook)
+
+  <span class="suggestion">
+    if @now != row.shortest {
+      <del>{row.shortest else "none"}</del>
+      " now "
+    }
+    <span class="handwriting">{@now else "(none)"}</span>
+  </span>
+}
+
+view TeachButton(lesson: Lesson) {
+  fn teach() {
+    refusal = game.teach(lesson) else return
+    toasts.show(explain(refusal, lesson.scrap), kind: :warning)
+  }
+
+  live is_known = expand(lesson.scrap, game.notebook) == lesson.word
+
+  <button
+    class="small"
+    disabled={@is_known}
+    aria-label="Teach her {lesson.scrap} for {lesson.word}"
+    on.click={teach()}
+  >
+    if @is_known { "Taught" } else { "Teach it" }
+  </button>
+}
