@@ -37,8 +37,6 @@ body { background: none; }
 /* The look's grays are too cold for this paper. */
 .office { --secondary: #e9dfc3; --muted: #f1e9d2; --accent: #f1e9d2; --border: var(--rule); }
 
-.office > header { display: flex; align-items: center; gap: 6px 20px; color: var(--cream); }
-.office h1 { margin: 0; font-size: clamp(1.4rem, 4vw, 2rem); font-style: italic; white-space: nowrap; }
 .office main, .column { display: grid; grid-template-columns: minmax(0, 1fr); gap: 16px; align-content: start; }
 .thirds { display: grid; grid-template-columns: repeat(auto-fit, minmax(min(300px, 100%), 1fr)); gap: 16px; }
 
@@ -57,7 +55,7 @@ body { background: none; }
   box-shadow: var(--lift);
 }
 .sheet h2 { margin: 0; font: bold 1.35rem / 1.25 var(--serif); letter-spacing: 0; }
-.office p { margin: 0; }
+:where(.office p) { margin: 0; }
 
 .handwriting { color: var(--blue-pen); font-family: var(--serif); font-style: italic; }
 .typewritten { font-family: var(--typewriter); font-weight: bold; }

@@ -1,12 +1,14 @@
+import widgets/dialog
 import widgets/toasts
 import ./game
 import ./views/desk { Desk }
 import ./views/dictation { Dictation }
 import ./views/finished { Finished }
+import ./views/top_bar { TopBar }
 
 view Page() {
   <div id="top" class="office light">
-    <header><h1>"Take a Letter"</h1></header>
+    <TopBar/>
     <main>
       match game.screen {
         :desk => <Desk/>
@@ -14,6 +16,7 @@ view Page() {
         :finished(sheet) => <Finished sheet={sheet}/>
       }
     </main>
+    <dialog.ConfirmDialog/>
     <toasts.ToastList/>
   </div>
 }

@@ -66,3 +66,8 @@ pub fn hand_in(pad: Str) {
 pub fn teach(lesson: Lesson) -> Refusal? { @saved_notebook.change(it => it.teach(lesson)) }
 
 pub fn forget(scrap: Str) { @saved_notebook.change(it => it.forget(scrap)) }
+
+pub fn leave_week() {
+  @saved_career.change(it => it.week = none)
+  go_to(:desk)
+}

@@ -8,7 +8,7 @@ pub table Day | title: Str  | subject: Str      | greeting: Str {
   monday      | "Monday"    | "The sales pitch" | "Pencil ready? I smell a customer."
   tuesday     | "Tuesday"   | "A slight delay"  | "They ordered! Now, has anyone seen the stock?"
   wednesday   | "Wednesday" | "The complaint"   | "It arrived, and still they aren't happy."
-  thursday    | "Thursday"  | "Money is owed"   | "Not one cent! I shall be very firm indeed."
+  thursday    | "Thursday"  | "Money is owed"   | "They haven't paid! I shall be very firm indeed."
   friday      | "Friday"    | "All is forgiven" | "They've bought us. Quick, something friendly."
 }
 

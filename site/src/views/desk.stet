@@ -1,4 +1,4 @@
-// The screen between letters, which is the title screen until a week has begun.
+// The screen between letters: the title before a week, the payslip after it, or else a briefing.
 import ../game
 import ../rules/career { Week }
 import ../rules/letter { cast_for }
@@ -6,20 +6,25 @@ import ../rules/phrases { Day }
 import ../rules/tally { cents_per_letter_saved, cents_per_word }
 import ../scene/stage { Stage }
 import ./lessons { Lessons }
+import ./payslip { Payslip }
 import ./title { Title }
 import ./trial { Trial }
 
 pub view Desk() {
-  if game.career.week is some(week) and week.today() is some(day) {
-    <Stage mood={:waiting} activity={:sitting} calendar={day.title}><p>{day.greeting}</p></Stage>
-    <div class="thirds">
-      <Briefing week={week} day={day}/>
-      <Lessons/>
-      <Trial/>
-    </div>
-  } else {
-    <Title/>
+  match game.career.week {
+    none => <Title/>
+    some(week) if week.today() is some(day) => <Morning week={week} day={day}/>
+    some(week) => <Payslip week={week}/>
   }
+}
+
+view Morning(week: Week, day: Day) {
+  <Stage mood={:waiting} activity={:sitting} calendar={day.title}><p>{day.greeting}</p></Stage>
+  <div class="thirds">
+    <Briefing week={week} day={day}/>
+    <Lessons/>
+    <Trial/>
+  </div>
 }
 
 view Briefing(week: Week, day: Day) {

@@ -1,15 +1,3 @@
-footer {
-  display: flex;
-  flex-wrap: wrap;
-  align-items: center;
-  justify-content: flex-end;
-  gap: 8px 14px;
-  margin-top: auto;
-  padding-top: 12px;
-  border-top: 1px solid var(--rule);
-}
-footer :global(.legend) { margin-right: auto; }
-
 .pad { background: #f7f1c9; }
 .pad p { font-size: 1.25rem; line-height: 1.6; word-spacing: 0.25em; overflow-wrap: anywhere; }
 .current { border-radius: 4px; background: #fbd668; box-shadow: 0 0 0 3px #fbd668; }

@@ -1,9 +1,7 @@
 // Miss Pym types the letter up, and then Mr Bellows reads it.
-import icons { Icon }
-import widgets/toasts
 import ../game
 import ../rules/career { Sheet }
-import ../rules/layout { misreadings, plain_text, text_of, worst_howler }
+import ../rules/layout { misreadings, text_of, worst_howler }
 import ../rules/letter { capitalized }
 import ../rules/marking { Entry }
 import ../rules/phrases { Day }
@@ -12,7 +10,7 @@ import ../scene/boss { Mood }
 import ../scene/stage { Stage }
 import ./corrections { Corrections }
 import ./lessons { Lessons }
-import ./typed_letter { Carriage, Legend, TypedLetter }
+import ./typed_letter { Carriage, TypedLetter }
 
 const keystroke_time = 35ms
 
@@ -21,7 +19,6 @@ const comic_pause = 400ms
 
 pub view Finished(sheet: Sheet) {
   var carriage: Carriage? = Carriage {}
-  var shows_marks = true
 
   live entries = sheet.entries()
   live mistakes = misreadings(@entries)
@@ -50,20 +47,7 @@ pub view Finished(sheet: Sheet) {
     autofocus
     on.keydown.space={if event.target_is_self { event.prevent_default() }}
   >
-    <TypedLetter
-      day={sheet.day}
-      entries={@entries}
-      carriage={@carriage}
-      is_marked={@carriage is none and @shows_marks}
-    >
-      if @carriage is none {
-        <footer>
-          if @shows_marks { <Legend/> }
-          <label><input type="checkbox" role="switch" checked={edit @shows_marks}/>"Marks"</label>
-          <CopyButton entries={@entries}/>
-        </footer>
-      }
-    </TypedLetter>
+    <TypedLetter day={sheet.day} entries={@entries} carriage={@carriage}/>
     <div class="column">
       if @carriage is some(place) {
         <Stage mood={:waiting} activity={:typing} calendar={sheet.day.title}>
@@ -78,21 +62,6 @@ pub view Finished(sheet: Sheet) {
     </div>
     if @carriage is none and not @mistakes.is_empty() { <Corrections misreadings={@mistakes}/> }
   </div>
-}
-
-pub view CopyButton(entries: [Entry]) {
-  <button
-    class="small"
-    on.click={
-      if await Clipboard.write(plain_text(entries)) {
-        toasts.show("The letter is copied, just as she typed it.", kind: :success)
-      } else {
-        toasts.show("This browser wouldn't copy it.", kind: :error)
-      }
-    }
-  >
-    <Icon name={icons.clipboard_copy}/>"Copy"
-  </button>
 }
 
 view PadBeingRead(entries: [Entry], current: Int, on.skip) {

@@ -39,7 +39,7 @@ header { padding-bottom: 10px; border-bottom: 3px double var(--blotter); color: 
 .said { color: var(--red-pencil); }
 .shortest { color: var(--blue-pen); }
 .shortest::before { content: "✎ " / "try"; font-style: normal; }
-.legend { display: flex; flex-wrap: wrap; gap: 2px 18px; }
+.legend { display: flex; flex-wrap: wrap; gap: 2px 18px; margin-right: auto; }
 .legend span { font-size: 0.9rem; }
 
 .signature { display: flex; align-items: center; justify-content: space-between; gap: 12px; min-height: 56px; }
@@ -57,6 +57,17 @@ header { padding-bottom: 10px; border-bottom: 3px double var(--blotter); color: 
 }
 .stamp.framed, .stamp.signed { color: #2c6e43; }
 .stamp.sent_anyway { color: #8a5a10; }
+
+footer {
+  display: flex;
+  flex-wrap: wrap;
+  align-items: center;
+  justify-content: flex-end;
+  gap: 8px 14px;
+  margin-top: auto;
+  padding-top: 12px;
+  border-top: 1px solid var(--rule);
+}
 
 @media (prefers-reduced-motion: no-preference) {
   .stamp { animation: thump 0.25s ease-in; }

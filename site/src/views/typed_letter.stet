@@ -1,5 +1,7 @@
 // The letter on the firm's paper, as it's being typed and after it's been marked.
-import ../rules/layout { paragraphs, text_of }
+import icons { Icon }
+import widgets/toasts
+import ../rules/layout { paragraphs, plain_text, text_of }
 import ../rules/marking { Entry }
 import ../rules/phrases { Day }
 import ../rules/tally { tally }
@@ -7,15 +9,12 @@ import ../rules/tally { tally }
 // How far the typist has got: the entry that she's on, and how many of its characters are down.
 pub data Carriage { entry: Int = 0, characters: Int = 0 }
 
-// `carriage` is none once she has finished. `children` go at the foot of the page.
-pub view TypedLetter(
-  day: Day,
-  entries: [Entry],
-  carriage: Carriage?,
-  is_marked: Bool,
-  children: view(),
-) {
-  <article class="sheet letter" class.marked={is_marked} aria-label="{day.title}'s letter">
+// `carriage` is none once she has finished.
+pub view TypedLetter(day: Day, entries: [Entry], carriage: Carriage?) {
+  var wants_marks = true
+  live is_marked = @wants_marks and carriage is none
+
+  <article class="sheet letter" class.marked={@is_marked} aria-label="{day.title}'s letter">
     <header>
       <p class="firm">"Bellows & Son"</p>
       <p class="motto">"Suppliers of nearly everything since 1891"</p>
@@ -30,7 +29,7 @@ pub view TypedLetter(
               some(place) if at == place.entry => <span class="typed striking">
                 {text_of(entries[at]).first_bytes(place.characters)}
               </span>
-              _ if is_marked => <MarkedWord entry={entries[at]}/>
+              _ if @is_marked => <MarkedWord entry={entries[at]}/>
               else => <span class="typed">{text_of(entries[at])}</span>
             }
             " "
@@ -41,13 +40,17 @@ pub view TypedLetter(
     if carriage is none {
       <div class="signature">
         <p>"H. Bellows"</p>
-        if is_marked {
+        if @is_marked {
           grade = tally(entries).grade()
           <p class="stamp {grade.name}">{grade.stamp}</p>
         }
       </div>
+      <footer>
+        if @is_marked { <Legend/> }
+        <label><input type="checkbox" role="switch" checked={edit @wants_marks}/>"Marks"</label>
+        <CopyButton entries={entries}/>
+      </footer>
     }
-    children()
   </article>
 }
 
@@ -64,9 +67,24 @@ view MarkedWord(entry: Entry) {
   }
 }
 
-pub view Legend() {
+view Legend() {
   <p class="legend">
     <span class="said">"what he said"</span>
     <span class="shortest">"the shortest scrap that would have worked"</span>
   </p>
+}
+
+view CopyButton(entries: [Entry]) {
+  <button
+    class="small"
+    on.click={
+      if await Clipboard.write(plain_text(entries)) {
+        toasts.show("The letter is copied, just as she typed it.", kind: :success)
+      } else {
+        toasts.show("This browser wouldn't copy it.", kind: :error)
+      }
+    }
+  >
+    <Icon name={icons.clipboard_copy}/>"Copy"
+  </button>
 }

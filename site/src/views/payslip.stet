@@ -1,0 +1,86 @@
+// The end of the week: what it earned, and its five letters to read again.
+import fields
+import extra/data_table
+import widgets/tabs
+import ../game
+import ../rules/career { Sheet, Week }
+import ../rules/phrases { Day }
+import ../rules/tally { dollars, tally }
+import ../scene/stage { Stage }
+import ./typed_letter { TypedLetter }
+
+data Shift { day: Text, right: Text, stamp: Text, pay: Text }
+Shift is fields.Fields
+
+fn shift_for(sheet: Sheet) -> Shift {
+  total = tally(sheet.entries())
+  Shift {
+    day: sheet.day.title.first_bytes(3),
+    right: "{total.right} of {total.words()}",
+    stamp: total.grade().stamp,
+    pay: dollars(total.cents()),
+  }
+}
+
+pub view Payslip(week: Week) {
+  live cents = week.daily_cents().sum()
+  live best = game.career.best_cents(week.pace) else @cents
+  live columns = [
+    data_table.column("day", "Day", sortable: false),
+    data_table.column("right", "Right", sortable: false),
+    data_table.column("stamp", "Verdict", sortable: false),
+    data_table.column("pay", "Pay", sortable: false, numeric: true),
+  ]
+  live table = data_table.table(week.sheets.map(shift_for), shift => shift.day, @columns)
+
+  <div class="spread">
+    <div class="column">
+      <Stage
+        mood={if @cents > 0 { :pleased } else { :furious }}
+        activity={:reading}
+        calendar="Saturday"
+      >
+        <p>
+          if @cents > 0 {
+            "{dollars(@cents)}! Don't spend it all at once."
+          } else {
+            "Five letters, and not one word. Remarkable."
+          }
+        </p>
+      </Stage>
+      <section class="sheet">
+        <h2>"Your payslip"</h2>
+        <data_table.Table table={@table} label="The week's pay" cards={false}/>
+        <p class="total"><span>"Total"</span>" "<span>{dollars(@cents)}</span></p>
+        <p class="record">
+          if @cents == @best {
+            "That's your best week at a {week.pace.name}."
+          } else {
+            "Your best week at a {week.pace.name} paid {dollars(@best)}."
+          }
+        </p>
+        <button class="primary large" on.click={game.leave_week()}>"Work another week"</button>
+      </section>
+    </div>
+    <CarbonCopies sheets={week.sheets}/>
+  </div>
+}
+
+view CarbonCopies(sheets: [Sheet]) {
+  var day = Day.friday
+
+  <div class="copies">
+    <tabs.Tabs
+      id="copies"
+      aria-label="The week's letters"
+      items={Day.all}
+      selected={@day}
+      on.select={@day = value}
+    >
+      view label(choice) { {choice.title.first_bytes(3)} }
+    </tabs.Tabs>
+    <tabs.Panel id="copies">
+      <TypedLetter day={@day} entries={sheets[Int(@day)].entries()} carriage={none}/>
+    </tabs.Panel>
+  </div>
+}

@@ -1,0 +1,68 @@
+import json
+import test_tabs { BrowserTab, css, role }
+import ../helpers { open_week, take_letter, teach, untidy_pad }
+import ../rules/notebook { Notebook }
+
+with test_tabs
+
+// Monday earns 58 cents. "Dear" earns 2 on each day, and 1 more when it's written "dea".
+fn work_week(tab: BrowserTab) {
+  for (pad, onward) in [
+    (untidy_pad, "On to Tuesday"),
+    ("dear", "On to Wednesday"),
+    ("dea cptn", "On to Thursday"),
+    (" ", "On to Friday"),
+    ("dea", "Collect your pay"),
+  ] {
+    take_letter(tab, pad)
+    tab.click(onward)
+  }
+}
+
+test "a whole week ends with a payslip, its letters and a record" {
+  set_time_limit(120s)
+  tab = open_week()
+  work_week(tab)
+  expect tab.texts(css("td:last-child")) == ["$0.58", "$0.02", "$0.03", "$0.00", "$0.03"]
+  expect tab.texts(css("tbody tr"))[0] == "Mon 25 of 29 Sent anyway $0.58"
+  expect tab.texts(css(".total")) == ["Total $0.66"]
+  expect tab.is_visible("That's your best week at a stride.")
+
+  tab.reload()
+  expect tab.count(css(".misread")) == 0
+  tab.click(role(:tab, "Wed"))
+  expect tab.texts(css(".misread .typed")) == ["Constipation"]
+
+  tab.click("Work another week")
+  expect tab.texts(css(".best")) == ["Best week: $0.66"]
+}
+
+test "a week that paid nothing is compared with the record" {
+  tab = open_week()
+  sheets = Day.all.map(day => Sheet { day, tokens: [], scraps: [], notebook: Notebook() })
+  week = `"week":{"seed":2,"pace":"stride","sheets":` + json.encode(sheets) + "}"
+  tab.store(:local, "career", "\{" + week + `,"records":[{"pace":"stride","cents":512}]}`)
+  expect tab.is_visible("Five letters, and not one word. Remarkable.")
+  expect tab.is_visible("Your best week at a stride paid $5.12.")
+}
+
+test "the top bar has each day's pay, which a later lesson doesn't change" {
+  tab = open_week()
+  take_letter(tab, untidy_pad)
+  tab.click("On to Tuesday")
+  teach(tab, "cust", "customer")
+  expect tab.texts(css("header li")) == ["Mon $0.58", "Tue", "Wed", "Thu", "Fri"]
+  expect tab.texts(css("[aria-current]")) == ["Tue"]
+}
+
+test "resigning asks first, and keeps the notebook" {
+  tab = open_week()
+  teach(tab, "z", "trombones")
+  tab.click("Resign")
+  tab.click("Stay")
+  expect tab.is_visible("Take the letter")
+  tab.click("Resign")
+  tab.click("Walk out")
+  tab.click("Start the week")
+  expect tab.texts(css(".lesson .typewritten")) == ["trombones"]
+}

@@ -1,0 +1,42 @@
+// The title, and how the week is going.
+import widgets/dialog
+import ../game
+import ../rules/career { Week }
+import ../rules/phrases { Day }
+import ../rules/tally { dollars }
+
+pub view TopBar() {
+  <header>
+    <h1>"Take a Letter"</h1>
+
+    // Elsewhere the pay would give away a letter that's still being typed.
+    if game.screen is :desk and game.career.week is some(week) and week.today() is some(today) {
+      <WeekSoFar week={week} today={today}/>
+      <button class="ghost" on.click={await resign()}>"Resign"</button>
+    }
+  </header>
+}
+
+view WeekSoFar(week: Week, today: Day) {
+  live earned = week.daily_cents()
+
+  <ol aria-label="This week">
+    for day in Day.all {
+      <li aria-current={if day == today { some("step") } else { none }}>
+        {day.title.first_bytes(3)}
+        if @earned.get(Int(day)) is some(cents) { " "<b>{dollars(cents)}</b> }
+      </li>
+    }
+  </ol>
+}
+
+fn resign() {
+  is_sure = await dialog.confirm(
+    "Resign from this week?",
+    detail: "You'll lose its letters and its pay. Miss Pym keeps her notebook.",
+    accept: "Walk out",
+    decline: "Stay",
+    is_destructive: true,
+  )
+  if is_sure { game.leave_week() }
+}
