@@ -1,4 +1,5 @@
 import test_tabs { css, open_tab, role }
+import ./helpers { open_week, take_letter, untidy_pad }
 
 with test_tabs
 
@@ -24,4 +25,20 @@ test "scraps can be tried on the typist, who gives her reasons" {
   tab.type("You write", "t qzx")
   expect tab.texts(css("output")) == ["the qzx"]
   expect tab.is_visible("She knows no word like “qzx”, so she copies it out.")
+}
+
+test "the sound stays off once it's muted" {
+  tab = open_tab("/")
+  expect tab.attribute("Mute", "aria-pressed") == "false"
+  tab.click("Mute")
+  tab.reload()
+  expect tab.attribute("Mute", "aria-pressed") == "true"
+}
+
+test "a letter can be taken with the sound on" {
+  set_time_limit(120s)
+  tab = open_week()
+  tab.click("Mute")
+  take_letter(tab, untidy_pad)
+  expect tab.texts(css(".stamp")) == ["Sent anyway"]
 }

@@ -6,9 +6,11 @@ pub const monday = """
   Dear Captain Babcock, I understand that your department requires trombones. Every customer receives the personal attention of our foreman. Please return the coupon with a modest deposit. Yours faithfully,
   """
 
+// It's muted, since a test that makes a sound has to run in Chromium, which is slower.
 pub fn open_week() -> BrowserTab {
   tab = open_blank_tab()
   tab.store(:local, "career", `{"week":{"seed":2,"pace":"stride","sheets":[]}}`)
+  tab.store(:local, "muted", "true")
   tab.visit("/")
   tab.set_frame_rate(10)
   tab

@@ -7,6 +7,7 @@ import ../rules/scrap { finished_scraps_in, scraps_in }
 import ../rules/timetable { Timetable }
 import ../scene/boss { Mood }
 import ../scene/stage { Stage }
+import ../sound
 
 // A longer gap between frames means that the page was asleep, which shouldn't cost any words.
 const longest_frame_ms = 250.0
@@ -41,6 +42,12 @@ pub view Dictation(assignment: Assignment) {
     }
 
     game.hand_in(@pad)
+  }
+
+  task speak {
+    restart on @spoken
+
+    if @spoken > 0 { sound.mumble(assignment.tokens[@spoken - 1].word) }
   }
 
   // Someone who's behind may press Enter for a new paragraph, so it only ends a finished letter.

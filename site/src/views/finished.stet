@@ -8,6 +8,7 @@ import ../rules/phrases { Day }
 import ../rules/tally { Grade, Tally, dollars, tally }
 import ../scene/boss { Mood }
 import ../scene/stage { Stage }
+import ../sound
 import ./corrections { Corrections }
 import ./lessons { Lessons }
 import ./typed_letter { Carriage, TypedLetter }
@@ -29,14 +30,21 @@ pub view Finished(sheet: Sheet) {
     for at, entry in copy @entries {
       for characters in 0..=text_of(entry).size {
         @carriage = Carriage { entry: at, characters }
+        if characters % 2 == 1 { sound.clack() }
         await sleep(keystroke_time)
       }
 
+      if entry.token()?.ends_paragraph == true { sound.bell() }
       if entry is :misread(_) { await sleep(comic_pause) }
     }
 
     await sleep(comic_pause)
+    finish()
+  }
+
+  fn finish() {
     @carriage = none
+    sound.thump()
   }
 
   // The player may still be scribbling as this screen appears. So the focus goes to no button, and
@@ -53,7 +61,7 @@ pub view Finished(sheet: Sheet) {
         <Stage mood={:waiting} activity={:typing} calendar={sheet.day.title}>
           <p>"Type that up, Miss Pym. Exactly as it's written."</p>
         </Stage>
-        <PadBeingRead entries={@entries} current={place.entry} on.skip={@carriage = none}/>
+        <PadBeingRead entries={@entries} current={place.entry} on.skip={finish()}/>
       } else {
         <Reaction day={sheet.day} entries={@entries}/>
         <Wages day={sheet.day} total={tally(@entries)}/>

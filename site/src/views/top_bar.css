@@ -1,6 +1,6 @@
 header { display: flex; flex-wrap: wrap; align-items: center; gap: 6px 10px; min-height: 36px; color: var(--cream); }
 h1 { margin: 0 auto 0 0; font: italic bold clamp(1.4rem, 4vw, 2rem) / 1.1 var(--serif); white-space: nowrap; }
-button { color: inherit; }
+button { background: none; color: inherit; }
 button:hover { background: rgb(255 255 255 / 0.12); }
 button:focus-visible { outline: 2px solid var(--brass); }
 

@@ -1,9 +1,11 @@
 // The title, and how the week is going.
+import icons { Icon }
 import widgets/dialog
 import ../game
 import ../rules/career { Week }
 import ../rules/phrases { Day }
 import ../rules/tally { dollars }
+import ../sound
 
 pub view TopBar() {
   <header>
@@ -14,6 +16,14 @@ pub view TopBar() {
       <WeekSoFar week={week} today={today}/>
       <button class="ghost" on.click={await resign()}>"Resign"</button>
     }
+    <button
+      class="ghost icon"
+      aria-label="Mute"
+      aria-pressed={sound.is_muted}
+      on.click={sound.toggle()}
+    >
+      <Icon name={if sound.is_muted { icons.volume_x } else { icons.volume_2 }}/>
+    </button>
   </header>
 }
 
