@@ -1,5 +1,5 @@
-import test_tabs { css, open_tab, role }
-import ./helpers { open_week, take_letter, untidy_pad }
+import test_tabs { css, open_tab, role, wait }
+import ./helpers { open_week, take_letter, teach, untidy_pad }
 
 with test_tabs
 
@@ -41,4 +41,56 @@ test "a letter can be taken with the sound on" {
   tab.click("Mute")
   take_letter(tab, untidy_pad)
   expect tab.texts(css(".stamp")) == ["Sent anyway"]
+}
+
+test "a day can be worked from the keyboard" {
+  tab = open_week()
+  tab.press("enter")
+  expect tab.is_focused("Your pad")
+  tab.press("escape")
+  tab.press("enter")
+  expect tab.is_focused("Your pad") and tab.value("Your pad") == ""
+  wait(60s)
+  tab.press_in("On to Tuesday", "enter")
+  expect tab.is_focused("Take the letter")
+}
+
+test "every screen fits a phone, even with the longest scraps" {
+  set_time_limit(120s)
+  tab = open_tab("/")
+  tab.resize(340, 700)
+  tab.set_frame_rate(4)
+  tab.click("Mute")
+  expect not tab.overflows_horizontally(css("html"))
+  tab.click("Start the week")
+  teach(tab, "w".repeat(24), "m".repeat(24))
+  expect not tab.overflows_horizontally(css("html"))
+  tab.click("Take the letter")
+  tab.paste("Your pad", "d".repeat(150) + " " + "w".repeat(24))
+  wait(20s)
+  expect not tab.overflows_horizontally(css("html"))
+  wait(60s)
+  expect tab.count(css(".misread")) == 2
+  expect not tab.overflows_horizontally(css("html"))
+}
+
+test "a pad that's crammed with scraps is still typed and marked" {
+  set_time_limit(120s)
+  tab = open_week()
+  take_letter(tab, "q ".repeat(500))
+  tab.click("Skip to the end")
+  expect tab.is_visible("29 misread, 0 missed, 471 extra")
+}
+
+test "random clicks and keys don't break the page" {
+  set_time_limit(120s)
+  open_week().run_random_steps(60)
+}
+
+test "the game goes on when nothing can be saved" {
+  tab = open_week()
+  tab.set_storage_full(true)
+  take_letter(tab, "dear")
+  tab.click("On to Tuesday")
+  expect tab.is_visible("Tuesday: A slight delay")
 }

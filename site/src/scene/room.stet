@@ -51,7 +51,7 @@ view SalesChart() {
 }
 
 view Calendar(day: Str) {
-  <g transform="translate(944 48) rotate(2)">
+  <g transform="translate(962 48) rotate(2)">
     <path d="M14 0L30-14 46 0" fill="none" stroke="#57361f" stroke-width="1.5"/>
     <rect width="60" height="62" rx="2" fill="#fbf6e6"/>
     <rect width="60" height="18" rx="2" fill="#c2372b"/>

@@ -42,6 +42,8 @@ view Briefing(week: Week, day: Day) {
     <p class="hint">
       "Put a space after each scrap. Skip capitals and punctuation, and if you fall behind, skip words."
     </p>
-    <button class="primary large" on.click={game.take_letter(week, day)}>"Take the letter"</button>
+    <button class="primary large" autofocus on.click={game.take_letter(week, day)}>
+      "Take the letter"
+    </button>
   </section>
 }

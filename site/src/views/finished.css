@@ -1,4 +1,5 @@
 .pad { background: #f7f1c9; }
+.pad header { display: flex; align-items: center; justify-content: space-between; gap: 10px; }
 .pad p { font-size: 1.25rem; line-height: 1.6; word-spacing: 0.25em; overflow-wrap: anywhere; }
 .current { border-radius: 4px; background: #fbd668; box-shadow: 0 0 0 3px #fbd668; }
 .remark { overflow-wrap: anywhere; }

@@ -19,13 +19,14 @@ const keystroke_time = 35ms
 const comic_pause = 400ms
 
 pub view Finished(sheet: Sheet) {
-  var carriage: Carriage? = Carriage {}
+  var is_typing = true
+  var carriage = Carriage {}
 
   live entries = sheet.entries()
   live mistakes = misreadings(@entries)
 
   task type_it_up {
-    run while @carriage is not none
+    run while @is_typing
 
     for at, entry in copy @entries {
       for characters in 0..=text_of(entry).size {
@@ -43,7 +44,7 @@ pub view Finished(sheet: Sheet) {
   }
 
   fn finish() {
-    @carriage = none
+    @is_typing = false
     sound.thump()
   }
 
@@ -55,26 +56,34 @@ pub view Finished(sheet: Sheet) {
     autofocus
     on.keydown.space={if event.target_is_self { event.prevent_default() }}
   >
-    <TypedLetter day={sheet.day} entries={@entries} carriage={@carriage}/>
+    <TypedLetter
+      day={sheet.day}
+      entries={@entries}
+      carriage={if @is_typing { some(@carriage) } else { none }}
+    />
     <div class="column">
-      if @carriage is some(place) {
+      if @is_typing {
         <Stage mood={:waiting} activity={:typing} calendar={sheet.day.title}>
           <p>"Type that up, Miss Pym. Exactly as it's written."</p>
         </Stage>
-        <PadBeingRead entries={@entries} current={place.entry} on.skip={finish()}/>
+        <PadBeingRead entries={@entries} current={@carriage.entry} on.skip={finish()}/>
       } else {
         <Reaction day={sheet.day} entries={@entries}/>
         <Wages day={sheet.day} total={tally(@entries)}/>
         <Lessons/>
       }
     </div>
-    if @carriage is none and not @mistakes.is_empty() { <Corrections misreadings={@mistakes}/> }
+    if not @is_typing and not @mistakes.is_empty() { <Corrections misreadings={@mistakes}/> }
   </div>
 }
 
 view PadBeingRead(entries: [Entry], current: Int, on.skip) {
   <section class="sheet pad">
-    <h2>"What you wrote"</h2>
+    // This is kept clear of where the next screen's button will be, in case it's clicked twice.
+    <header>
+      <h2>"What you wrote"</h2>
+      <button class="small" on.click={on.skip()}>"Skip to the end"</button>
+    </header>
     <p class="handwriting">
       for at, entry in entries key at {
         scrap = entry.scrap() else continue
@@ -82,7 +91,6 @@ view PadBeingRead(entries: [Entry], current: Int, on.skip) {
         " "
       }
     </p>
-    <button class="large" on.click={on.skip()}>"Skip to the end"</button>
   </section>
 }
 
