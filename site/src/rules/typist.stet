@@ -21,5 +21,12 @@ pub fn expand(scrap: Str, notebook: Notebook) -> Text? uses nothing {
 
 // What goes on the page. She copies out a scrap that she can't expand, letter for letter.
 pub fn type_up(scrap: Str, notebook: Notebook) -> Text uses nothing {
+  claim if expand(scrap, notebook) is some(word) { result == word } else { result == scrap }
+
+  // She never invents a word: it's one that she was taught, or one that has the player's letters.
+  claim notebook.lessons.any(lesson => lesson.scrap == scrap and lesson.word == result)
+    or could_mean(scrap, result)
+    or result == scrap
+
   expand(scrap, notebook) else Text(scrap)
 }
