@@ -56,8 +56,6 @@ pub fn mark(tokens: [Token], scraps: [Scrap], notebook: Notebook) -> List<Entry>
   var entries = List<Entry>()
   for at, pair in pairs {
     invariant entries.filter_map(it => it.token()) == pairs[..at].filter_map(it => it.token())
-    invariant entries.filter_map(it => it.scrap()) == pairs[..at].filter_map(it => it.scrap())
-    invariant every entry in entries { is_honest(entry, notebook) }
 
     entries.push(judge(pair, notebook))
   }

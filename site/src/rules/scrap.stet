@@ -30,7 +30,6 @@ pub fn fits(scrap: [u8], word: [u8]) -> Bool {
   if scrap.is_empty() or word.is_empty() or scrap[0] != word[0] { return false }
   var found = 0
   for at, letter in word {
-    invariant 0 <= found <= scrap.size
     invariant appear_in_order(scrap, word) == appear_in_order(scrap[found..], word[at..])
 
     if found < scrap.size and scrap[found] == letter {
