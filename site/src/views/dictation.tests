@@ -1,5 +1,5 @@
 import test_tabs { css, open_tab, role, wait }
-import ../helpers { monday, open_week }
+import ../helpers { monday, open_week, take_letter }
 
 with test_tabs
 
@@ -9,6 +9,9 @@ test "a week begins at the chosen pace" {
   tab.click("Start the week")
   expect tab.is_visible("Monday: The sales pitch")
   expect tab.has_text(css(".memo"), "at 85 words a minute")
+  tab.click("Resign")
+  tab.click("Walk out")
+  expect tab.is_checked("Stampede")
 }
 
 test "the briefing describes the letter that he then dictates" {
@@ -32,6 +35,8 @@ test "his words fade, and the player's place moves on with each finished scrap" 
   tab.click("Take the letter")
   wait(7s)
   expect tab.texts(css(".word")) == ["Dear", "Captain", "Babcock,", "I"]
+  expect (tab.attribute(css("progress"), "value"), tab.attribute(css("progress"), "max"))
+    == (some("4"), some("29"))
   expect tab.texts(css(".fading")) == ["Dear"]
   expect tab.texts(css(".next")) == ["Dear"] and tab.is_visible("4 words behind")
 
@@ -83,6 +88,20 @@ test "the pad is taken seven seconds after he stops" {
   expect tab.is_visible("Your pad")
   wait(1s)
   expect not tab.is_visible("Your pad")
+}
+
+test "he's faster on Tuesday" {
+  tab = open_week()
+  take_letter(tab, "dear")
+  tab.click("On to Tuesday")
+  expect tab.has_text(css(".memo"), "32 words long, at 63 words a minute")
+
+  // Its 191 characters end at 38.4 s, where Monday's speed would take until 40.2 s.
+  tab.click("Take the letter")
+  wait(37900ms)
+  expect not tab.is_visible("Hand it in")
+  wait(1s)
+  expect tab.is_visible("Hand it in")
 }
 
 test "Enter hands the letter in only once the last word is written" {
