@@ -49,10 +49,11 @@ pub fn mark(tokens: [Token], scraps: [Scrap], notebook: Notebook) -> List<Entry>
 
   // The extra point gives the player the benefit of the doubt when a scrap could be for two words.
   typed = scraps.map(scrap => type_up(scrap, notebook))
-  pairs = pair_up(tokens, scraps, (t, s) => {
-    likeness(tokens[t].word, scraps[s], notebook) + if typed[s] == tokens[t].word { 1 } else { 0 }
-  })
+  scores = tokens.map(token => List.filled_by(scraps.size, s => {
+    likeness(token.word, scraps[s], notebook) + if typed[s] == token.word { 1 } else { 0 }
+  }))
 
+  pairs = pair_up(tokens, scraps, scores)
   var entries = List<Entry>()
   for at, pair in pairs {
     invariant entries.filter_map(it => it.token()) == pairs[..at].filter_map(it => it.token())

@@ -4,6 +4,8 @@ import ./letter { Token }
 import ./notebook { Notebook }
 import ./scrap { Scrap, fits }
 
+part proofs/pairing
+
 pub type Pair =
   | both(token: Token, scrap: Scrap)
   | word_only(token: Token)
@@ -30,20 +32,29 @@ pub fn likeness(word: Str, scrap: Str, notebook: Notebook) -> Int {
   if scrap.get(0) == word.get(0) { 4 } else { 2 }
 }
 
-// Pairs them so that `score`, of a token's position and a scrap's, adds up to as much as it can. In
-// a tie, a scrap goes to the earlier word.
-pub fn pair_up(tokens: [Token], scraps: [Scrap], score: fn(Int, Int) -> Int) -> List<Pair> {
-  // No word and no scrap is lost, repeated or moved.
-  claim result.filter_map(pair => pair.token()) == tokens
-  claim result.filter_map(pair => pair.scrap()) == scraps
+// Pairs them so that their scores add up to as much as they can. `scores` has a row for each token
+// and a column for each scrap. In a tie, a scrap goes to the earlier word.
+pub fn pair_up(tokens: [Token], scraps: [Scrap], scores: [List<Int>]) -> List<Pair> {
+  proved require is_grid(scores, tokens.size, scraps.size)
+  claim is_pairing(result, tokens, scraps)
+  claim every other: List<Pair> {
+    if is_pairing(other, tokens, scraps) { total(other, scores) <= total(result, scores) }
+  }
 
-  best = best_totals(tokens.size, scraps.size, score)
+  best = best_totals(scores, scraps.size)
+  prove every other: List<Pair> {
+    if is_pairing(other, tokens, scraps) { total(other, scores) <= best[0][0] }
+  } by {
+    nothing_beats_the_table(other, best, scores, scraps.size)
+  }
+
   var pairs = List<Pair>(), t = 0, s = 0
   while t < tokens.size or s < scraps.size {
     invariant 0 <= t <= tokens.size and pairs.filter_map(pair => pair.token()) == tokens[..t]
     invariant 0 <= s <= scraps.size and pairs.filter_map(pair => pair.scrap()) == scraps[..s]
+    invariant total(pairs, scores) + best[t][s] == best[0][0]
 
-    if t < tokens.size and s < scraps.size and best[t][s] == score(t, s) + best[t + 1][s + 1] {
+    if t < tokens.size and s < scraps.size and best[t][s] == scores[t][s] + best[t + 1][s + 1] {
       pairs.push(:both(tokens[t], scraps[s]))
       t += 1
       s += 1
@@ -60,15 +71,30 @@ pub fn pair_up(tokens: [Token], scraps: [Scrap], score: fn(Int, Int) -> Int) -> 
 }
 
 // Row t and column s have the best total for the tokens from t on and the scraps from s on.
-fn best_totals(
-  token_count: Size,
-  scrap_count: Size,
-  score: fn(Int, Int) -> Int,
-) -> List<List<Int>> {
-  var best = List.filled(token_count + 1, List.filled(scrap_count + 1, 0))
-  for t in reverse 0..token_count {
+fn best_totals(scores: [List<Int>], scrap_count: Size) -> List<List<Int>> {
+  proved require is_grid(scores, scores.size, scrap_count)
+  claim is_table(result, scores, scrap_count)
+
+  var best = List.filled(scores.size + 1, List.filled(scrap_count + 1, 0))
+  for t in reverse 0..scores.size {
+    invariant is_grid(best, scores.size + 1, scrap_count + 1)
+    invariant every i in 0..=scores.size {
+      every j in 0..=scrap_count {
+        if i >= t or j == scrap_count { is_filled(best, scores, scrap_count, i, j) }
+      }
+    }
+
     for s in reverse 0..scrap_count {
-      best[t][s] = max(score(t, s) + best[t + 1][s + 1], max(best[t + 1][s], best[t][s + 1]))
+      invariant is_grid(best, scores.size + 1, scrap_count + 1)
+      invariant every i in 0..=scores.size {
+        every j in 0..=scrap_count {
+          if i > t or j == scrap_count or (i == t and j >= s) {
+            is_filled(best, scores, scrap_count, i, j)
+          }
+        }
+      }
+
+      best[t][s] = max(scores[t][s] + best[t + 1][s + 1], max(best[t + 1][s], best[t][s + 1]))
     }
   }
 
@@ -78,7 +104,33 @@ fn best_totals(
 // How many words the player has got past, whether by writing them or by skipping them. It takes no
 // account of what the typist will make of the scraps, so it gives nothing away.
 pub fn words_covered(tokens: [Token], scraps: [Scrap], notebook: Notebook) -> Int {
-  pairs = pair_up(tokens, scraps, (t, s) => likeness(tokens[t].word, scraps[s], notebook))
+  pairs = pair_by_likeness(tokens, scraps, notebook)
   last = pairs.find_last_where(pair => pair is :both(_, _)) else return 0
   pairs[..last + 1].count(pair => pair.token() is not none)
+}
+
+fn pair_by_likeness(tokens: [Token], scraps: [Scrap], notebook: Notebook) -> List<Pair> {
+  scores = tokens.map(token => scraps.map(scrap => likeness(token.word, scrap, notebook)))
+  pair_up(tokens, scraps, scores)
+}
+
+// No word and no scrap is lost, repeated or moved.
+pub spec fn is_pairing(pairs: [Pair], tokens: [Token], scraps: [Scrap]) -> Bool {
+  pairs.filter_map(pair => pair.token()) == tokens
+    and pairs.filter_map(pair => pair.scrap()) == scraps
+}
+
+pub spec fn is_grid(rows: [List<Int>], height: Int, width: Int) -> Bool {
+  rows.size == height and every row in rows { row.size == width }
+}
+
+pub spec fn words_used(pairs: [Pair]) -> Int { pairs.filter_map(pair => pair.token()).size }
+pub spec fn scraps_used(pairs: [Pair]) -> Int { pairs.filter_map(pair => pair.scrap()).size }
+
+// The sum of the scores of the words and scraps that are paired.
+pub spec fn total(pairs: [Pair], scores: [List<Int>]) -> Int {
+  last = pairs.last() else return 0
+  earlier = pairs[..pairs.size - 1]
+  score = scores.get(words_used(earlier))?.get(scraps_used(earlier)) else 0
+  total(earlier, scores) + if last is :both(_, _) { score } else { 0 }
 }

@@ -3,8 +3,7 @@ import ./notebook { Lesson }
 import ./scrap { scraps_in }
 
 fn paired(said: Str, pad: Str, notebook: Notebook = Notebook()) -> Text {
-  (tokens, scraps) = (tokens_of(said), scraps_in(pad))
-  pairs = pair_up(tokens, scraps, (t, s) => likeness(tokens[t].word, scraps[s], notebook))
+  pairs = pair_by_likeness(tokens_of(said), scraps_in(pad), notebook)
   pairs.map(pair => "{pair.token()?.word else "_"}={pair.scrap() else "_"}").join(" ")
 }
 
