@@ -41,6 +41,11 @@ pub fn pair_up(tokens: [Token], scraps: [Scrap], scores: [List<Int>]) -> List<Pa
     if is_pairing(other, tokens, scraps) { total(other, scores) <= total(result, scores) }
   }
 
+  // If every pair is worth something, a word and a scrap are never left apart, side by side.
+  claim if scores.all(row => row.all(score => score > 0)) {
+    every at in 1..result.size { not are_left_apart(result[at - 1], result[at]) }
+  }
+
   best = best_totals(scores, scraps.size)
   prove every other: List<Pair> {
     if is_pairing(other, tokens, scraps) { total(other, scores) <= best[0][0] }
@@ -53,6 +58,12 @@ pub fn pair_up(tokens: [Token], scraps: [Scrap], scores: [List<Int>]) -> List<Pa
     invariant 0 <= t <= tokens.size and pairs.filter_map(pair => pair.token()) == tokens[..t]
     invariant 0 <= s <= scraps.size and pairs.filter_map(pair => pair.scrap()) == scraps[..s]
     invariant total(pairs, scores) + best[t][s] == best[0][0]
+    invariant if scores.all(row => row.all(score => score > 0)) {
+      every at in 1..pairs.size { not are_left_apart(pairs[at - 1], pairs[at]) }
+    }
+
+    invariant if pairs.last() is some(:word_only(_)) { t > 0 and best[t - 1][s] == best[t][s] }
+    invariant if pairs.last() is some(:scrap_only(_)) { s > 0 and best[t][s - 1] == best[t][s] }
 
     if t < tokens.size and s < scraps.size and best[t][s] == scores[t][s] + best[t + 1][s + 1] {
       pairs.push(:both(tokens[t], scraps[s]))
@@ -118,6 +129,10 @@ fn pair_by_likeness(tokens: [Token], scraps: [Scrap], notebook: Notebook) -> Lis
 pub spec fn is_pairing(pairs: [Pair], tokens: [Token], scraps: [Scrap]) -> Bool {
   pairs.filter_map(pair => pair.token()) == tokens
     and pairs.filter_map(pair => pair.scrap()) == scraps
+}
+
+pub spec fn are_left_apart(a: Pair, b: Pair) -> Bool {
+  (a, b) is (:word_only(_), :scrap_only(_)) | (:scrap_only(_), :word_only(_))
 }
 
 pub spec fn is_grid(rows: [List<Int>], height: Int, width: Int) -> Bool {
