@@ -17,3 +17,22 @@ expect plain_text(page_for("")) == ""
 expect worst_howler(page_for("dear cptn i want yr cust"))?.typed == "constipation"
 expect worst_howler(page_for("dear cqqqqqqqqqq i want yr cust"))?.typed == "custard"
 expect worst_howler(page_for("dear captain")) is none
+
+// The claims cover the copied words, and this covers what goes between them.
+test "copied words have a space between them, or a blank line after a paragraph" (
+  places: List<(Bool, Bool)>,
+) {
+  var entries = List<Entry>(), expected = "", gap = ""
+  for (is_typed, ends_paragraph) in places {
+    token = Token { word: "sir", ends_paragraph }
+    entries.push(if is_typed { :right(token, "sr") } else { :missed(token) })
+    if is_typed {
+      expected.add(gap + "sir")
+      gap = " "
+    }
+
+    if ends_paragraph and expected != "" { gap = "\n\n" }
+  }
+
+  expect plain_text(entries) == expected
+}
