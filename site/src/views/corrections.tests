@@ -40,3 +40,10 @@ test "there's no table without a misreading" {
   take_letter(tab, monday)
   expect tab.count(css("table")) == 0
 }
+
+test "the table has every misreading, even when each word is misread in the same way" {
+  tab = open_week()
+  take_letter(tab, "qzx ".repeat(29))
+  expect tab.count(css(".misread")) == 29
+  expect tab.texts(css("tbody tr:has(button) > :first-child")) == scrap.scraps_in(monday)
+}

@@ -1,5 +1,11 @@
+import random
 import test_tabs { css, role, wait }
 import ../helpers { monday, open_week, take_letter, untidy_pad }
+import ../rules/layout
+import ../rules/letter { compose }
+import ../rules/marking { mark }
+import ../rules/notebook { Notebook }
+import ../rules/scrap { scraps_in }
 
 with test_tabs
 
@@ -87,4 +93,47 @@ test "a letter that two tabs take at once is paid for once" {
   )
   second.reload()
   expect second.is_visible("Tuesday: A slight delay")
+}
+
+// A pad for Monday on which words are written out, cut short, skipped or followed by a slip.
+fn draw_pad(seed: Int) -> Text {
+  var rng = random.new(seed), pad = ""
+  for word in scraps_in(monday) {
+    match rng.below(8) {
+      0 => continue
+      1 => pad.add("{word} qzx ")
+      2 | 3 => pad.add("{word} ")
+      else => pad.add("{word.first_bytes(1 + rng.below(4))} ")
+    }
+  }
+
+  pad
+}
+
+// No claim says what a view draws, so this reads back all that the proved functions give it.
+test "the page, the table, the wages and the copy all show the marked entries" {
+  set_time_limit(120s)
+  pad = draw_pad(each(0..4))  // Each takes seconds, in Chromium.
+  entries = mark(compose(2, :monday), scraps_in(pad), Notebook())
+  words = entries.map(text_of).filter(text => text != "")
+  mistakes = misreadings(entries)
+
+  tab = open_week()
+  take_letter(tab, pad)
+  expect tab.texts(css(".typed")) == words
+  expect tab.texts(css(".misread .typed")) == mistakes.map(it => text_of(:misread(it)))
+  expect tab.texts(css(".misread .said")) == mistakes.map(it => it.token.dress(it.token.word))
+  expect tab.texts(css(".misread .shortest")) == mistakes.filter_map(it => copy it.shortest)
+  expect tab.texts(css(".missed"))
+    == entries.filter_map(entry => if entry is :missed(token) { token.text() } else { none })
+  expect tab.texts(css(".stray"))
+    == entries.filter_map(entry => if entry is :stray(_, typed) { Text(typed) } else { none })
+  expect tab.texts(css("tbody tr:has(button)"))
+    == mistakes.map(it => "{it.token.word} {it.scrap} {it.typed} {it.shortest else ""} Teach it")
+  expect tab.texts(css(".total dd")) == [dollars(tally(entries).cents())]
+
+  tab.click("Marks")
+  tab.click("Copy")
+  expect tab.copied() == layout.plain_text(entries)
+  expect tab.texts(css(".body p")).filter(line => line != "").join("\n\n") == tab.copied()
 }
