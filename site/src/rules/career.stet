@@ -5,7 +5,7 @@ import ./marking { Entry, mark }
 import ./notebook { Notebook }
 import ./phrases { Day }
 import ./scrap { Scrap }
-import ./tally { tally }
+import ./tally { pay_for, tally }
 import ./timetable { Pace }
 
 // A letter that's been taken. It has the notebook as it was then, so that a later lesson can't
@@ -14,6 +14,12 @@ pub data Sheet { day: Day, tokens: List<Token>, scraps: List<Scrap>, notebook: N
 pub Sheet is Json
 
 pub fn Sheet.entries(self) -> List<Entry> { mark(@tokens, @scraps, @notebook) }
+
+fn Sheet.cents(self) -> Int {
+  claim result == pay_for(mark(@tokens, @scraps, @notebook))
+
+  tally(@entries()).cents()
+}
 
 pub type Week { pub readonly seed: Int, pub readonly pace: Pace, pub readonly sheets: List<Sheet> }
   // Each day is worked once, in order, so no letter is paid for twice.
@@ -28,7 +34,14 @@ pub fn Week.today(self) -> Day? { Day.all.get(@sheets.size) }
 
 pub fn Week.letter(self, day: Day) -> List<Token> { compose(@seed, day) }
 
-pub fn Week.daily_cents(self) -> List<Int> { @sheets.map(sheet => tally(sheet.entries()).cents()) }
+pub fn Week.daily_cents(self) -> List<Int> {
+  claim result.size == @sheets.size
+  claim every at, sheet in @sheets {
+    result[at] == pay_for(mark(sheet.tokens, sheet.scraps, sheet.notebook))
+  }
+
+  @sheets.map(sheet => sheet.cents())
+}
 
 fn Week.file(edit self, sheet: Sheet) -> Bool {
   claim result == (Int(sheet.day) == old @sheets.size)

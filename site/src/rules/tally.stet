@@ -4,9 +4,17 @@ import ./marking { Entry }
 pub const cents_per_word = 2
 pub const cents_per_letter_saved = 1
 
-pub data Tally { right: Int, misread: Int, missed: Int, stray: Int, letters_saved: Int }
+pub data Tally { right: Size, misread: Size, missed: Size, stray: Size, letters_saved: Int }
 
 pub fn tally(entries: [Entry]) -> Tally {
+  claim result.cents() == pay_for(entries)
+
+  // Each place on the page is counted once, under its own heading.
+  claim result.right == entries.count(entry => entry is :right(_, _))
+  claim result.misread == entries.count(entry => entry is :misread(_))
+  claim result.words() == entries.count(entry => entry.token() is not none)
+  claim result.words() + result.stray == entries.size
+
   Tally {
     right: entries.count(entry => entry is :right(_, _)),
     misread: entries.count(entry => entry is :misread(_)),
@@ -26,14 +34,26 @@ fn letters_saved(entry: Entry) -> Int {
 
 pub fn Tally.words(self) -> Int { @right + @misread + @missed }
 
-pub fn Tally.wage(self) -> Int { @right * cents_per_word }
+pub fn Tally.wage(self) -> Int {
+  claim result == 2 * @right
+
+  @right * cents_per_word
+}
 
 // The bonus makes it worth leaving letters out, even for someone who could keep up without.
-pub fn Tally.bonus(self) -> Int { @letters_saved * cents_per_letter_saved }
+pub fn Tally.bonus(self) -> Int {
+  claim result == @letters_saved
+
+  @letters_saved * cents_per_letter_saved
+}
 
 pub fn Tally.cents(self) -> Int { @wage() + @bonus() }
 
-pub fn dollars(cents: Int) -> Text { "${cents / 100}.{(cents % 100).zero_pad(2)}" }
+pub fn dollars(cents: Int) -> Text {
+  claim if cents >= 0 { result == "${cents / 100}.{cents / 10 % 10}{cents % 10}" }
+
+  "${cents / 100}.{(cents % 100).zero_pad(2)}"
+}
 
 pub table Grade | stamp: Str    | remark: Str {
   framed        | "Framed"      | "Not a word out of place. Are you after my job?"
@@ -44,6 +64,9 @@ pub table Grade | stamp: Str    | remark: Str {
 }
 
 pub fn Tally.grade(self) -> Grade {
+  // He says "not a word out of place" only when that's so.
+  claim (result == :framed) == (@right > 0 and @misread + @missed + @stray == 0)
+
   places = @words() + @stray
   match if places == 0 { 0 } else { 100 * @right / places } {
     100 => :framed
@@ -52,4 +75,25 @@ pub fn Tally.grade(self) -> Grade {
     30..=59 => :retype
     else => :burn
   }
+}
+
+// The terms in README.md. The figures are written out, so that a slip in a constant is refused.
+pub spec fn pay_for(entries: [Entry]) -> Int {
+  // The player never owes anything, and is paid nothing for a page with no right word.
+  claim result >= 0
+  claim (result == 0) == (every entry in entries { entry is not :right(_, _) })
+
+  entries.sum(pay_for_entry)
+}
+
+spec fn pay_for_entry(entry: Entry) -> Int {
+  :right(token, scrap) = entry else return 0
+  if scrap.size < token.word.size { 2 + token.word.size - scrap.size } else { 2 }
+}
+
+// However many scraps are crammed onto the pad, a letter pays no more than if each of his words had
+// been got right from one letter.
+pub proof fn pay_is_limited_by_the_dictation(entries: [Entry]) {
+  claim pay_for(entries)
+    <= entries.filter_map(entry => entry.token()).sum(token => token.word.size + 1)
 }
