@@ -16,7 +16,7 @@ pub type Screen = desk | dictation(Assignment) | finished(Sheet)
 pub var screen = Screen.desk
 
 live saved_notebook = storage.slot("notebook", Notebook())
-live saved_career = storage.slot("career", Career {})
+live saved_career = storage.slot("career", Career())
 
 pub live notebook = @saved_notebook.value
 pub live career = @saved_career.value
@@ -27,12 +27,8 @@ pub fn go_to(next: Screen) {
 }
 
 pub fn start_week(pace: Pace) {
-  week = Week(Random.below(1_000_000_000), pace)
-  @saved_career.change(it => {
-    it.week = copy week
-    it.last_pace = pace
-  })
-
+  seed = Random.below(1_000_000_000)
+  @saved_career.change(it => it.start_week(seed, pace))
   go_to(:desk)
 }
 
@@ -68,6 +64,6 @@ pub fn teach(lesson: Lesson) -> Refusal? { @saved_notebook.change(it => it.teach
 pub fn forget(scrap: Str) { @saved_notebook.change(it => it.forget(scrap)) }
 
 pub fn leave_week() {
-  @saved_career.change(it => it.week = none)
+  @saved_career.change(it => it.leave_week())
   go_to(:desk)
 }

@@ -46,6 +46,7 @@ pub fn Week.daily_cents(self) -> List<Int> {
 fn Week.file(edit self, sheet: Sheet) -> Bool {
   claim result == (Int(sheet.day) == old @sheets.size)
   claim if result { @sheets == old @sheets + [sheet] } else { identical(self, old self) }
+  claim @seed == old @seed and @pace == old @pace
 
   if Int(sheet.day) != @sheets.size { return false }
   @sheets.push(sheet)
@@ -56,15 +57,62 @@ pub data Payday { pace: Pace, cents: Int }
 pub Payday is Json
 
 // `records` has the best week at each pace.
-pub data Career { week: Week? = none, last_pace: Pace = :stride, records: List<Payday> = [] }
+pub type Career {
+  pub readonly week: Week? = none,
+  pub readonly last_pace: Pace = :stride,
+  records: List<Payday> = [],
+}
+  // A best week is never lost and never goes down, whatever methods are added.
+  claim every method {
+    every pace: Pace {
+      if (old self).best_cents(pace) is some(was) { @best_cents(pace) is some(now) and now >= was }
+    }
+  }
+
 pub Career is Json
+
+pub fn Career.new() -> Career { Career {} }
 
 pub fn Career.best_cents(self, pace: Pace) -> Int? {
   @records.first_where(record => record.pace == pace)?.cents
 }
 
+pub fn Career.start_week(edit self, seed: Int, pace: Pace) {
+  claim @week is some(week) and week.seed == seed and week.pace == pace and week.sheets.is_empty()
+  claim @last_pace == pace and @records == old @records
+
+  @week = Week(seed, pace)
+  @last_pace = pace
+}
+
+pub fn Career.leave_week(edit self) {
+  claim identical(self, Career { ..old self, week: none })
+
+  @week = none
+}
+
 // Returns false if another tab has already filed that day's letter, or has begun another week.
 pub fn Career.file(edit self, seed: Int, sheet: Sheet) -> Bool {
+  claim result == (old @week is some(was) and was.seed == seed and was.today() == sheet.day)
+  claim if not result { identical(self, old self) }
+  claim if result {
+    old @week is some(was)
+      and @week is some(now)
+      and now.seed == was.seed
+      and now.pace == was.pace
+      and now.sheets == was.sheets + [sheet]
+  }
+
+  // Only a whole week sets a record, which is its five letters' pay, and only at its own pace.
+  claim every pace: Pace {
+    @best_cents(pace)
+      == if result and sheet.day == :friday and @week is some(week) and week.pace == pace {
+        better_of((old self).best_cents(pace), week.daily_cents().sum())
+      } else {
+        (old self).best_cents(pace)
+      }
+  }
+
   var week = @week else return false
   if week.seed != seed or not week.file(sheet) { return false }
   if week.today() is none {
@@ -76,7 +124,19 @@ pub fn Career.file(edit self, seed: Int, sheet: Sheet) -> Bool {
 }
 
 fn Career.note(edit self, payday: Payday) {
+  claim identical(self, Career { ..old self, records: @records })
+  claim every pace: Pace {
+    @best_cents(pace)
+      == if pace == payday.pace {
+        better_of((old self).best_cents(pace), payday.cents)
+      } else {
+        (old self).best_cents(pace)
+      }
+  }
+
   if @best_cents(payday.pace) is some(best) and best >= payday.cents { return }
   @records.retain(record => record.pace != payday.pace)
   @records.push(payday)
 }
+
+spec fn better_of(record: Int?, cents: Int) -> Int? { max(record else cents, cents) }

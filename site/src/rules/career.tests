@@ -1,3 +1,4 @@
+import json
 import ./letter { tokens_of }
 import ./scrap { scraps_in }
 
@@ -7,14 +8,14 @@ fn sheet_of(day: Day, pad: Str) -> Sheet {
 }
 
 fn work_week(edit career: Career, pace: Pace, pad: Str) {
-  career.week = Week(1, pace)
+  career.start_week(1, pace)
   for day in Day.all { expect career.file(1, sheet_of(day, pad)) }
 }
 
 test "only today's letter of this week can be filed" {
-  var career = Career {}
+  var career = Career()
   expect not career.file(1, sheet_of(:monday, "t"))
-  career.week = Week(1, :stride)
+  career.start_week(1, :stride)
   expect not career.file(2, sheet_of(:monday, "t"))
   expect not career.file(1, sheet_of(:tuesday, "t"))
   expect career.file(1, sheet_of(:monday, "t"))
@@ -25,11 +26,15 @@ test "only today's letter of this week can be filed" {
 }
 
 test "the best whole week is kept for each pace" {
-  var career = Career {}
+  var career = Career()
   work_week(edit career, :stride, "the")
   expect career.best_cents(:stride) == 10
   work_week(edit career, :stride, "t")
   work_week(edit career, :stride, "")
   work_week(edit career, :stroll, "the")
   expect Pace.all.map(pace => career.best_cents(pace)) == [some(10), some(20), none]
+}
+
+test "a career that's saved and read back is the same" (career: Career) {
+  expect json.try_decode<Career>(json.encode(career)) == career
 }

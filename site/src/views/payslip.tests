@@ -1,6 +1,7 @@
 import json
 import test_tabs { BrowserTab, css, role }
 import ../helpers { open_week, take_letter, teach, untidy_pad }
+import ../rules/letter { tokens_of }
 import ../rules/notebook { Notebook }
 
 with test_tabs
@@ -65,4 +66,56 @@ test "resigning asks first, and keeps the notebook" {
   tab.click("Walk out")
   tab.click("Start the week")
   expect tab.texts(css(".lesson .typewritten")) == ["trombones"]
+}
+
+// It's Friday at a stride, with 16 cents earned so far, and the best week at a stroll paid $9.99.
+fn open_friday(best_cents: Int) -> BrowserTab {
+  tab = open_week()
+  sheets = Day.all[..4].map(day => {
+    Sheet { day, tokens: tokens_of("The"), scraps: ["t"], notebook: Notebook() }
+  })
+
+  week = `"week":{"seed":2,"pace":"stride","sheets":` + json.encode(sheets) + "}"
+  records = `"records":[{"pace":"stroll","cents":999},{"pace":"stride","cents":` + "{best_cents}}]"
+  tab.store(:local, "career", "\{{week},{records}}")
+  tab
+}
+
+test "a record gives way only to a better week at its own pace" {
+  set_time_limit(120s)
+  (before, after) = each((17, "$0.18"), (18, "$0.18"), (19, "$0.19"))
+  tab = open_friday(before)
+  take_letter(tab, "dear")
+  tab.click("Collect your pay")
+  expect tab.texts(css(".total")) == ["Total $0.18"]
+  expect tab.is_visible("That's your best week at a stride.") == (before <= 18)
+  tab.click("Work another week")
+  tab.reload()
+  expect tab.texts(css(".best")) == ["Best week: $9.99", "Best week: {after}"]
+}
+
+test "resigning and starting again sets no record, and loses none" {
+  tab = open_friday(3)
+  tab.click("Resign")
+  tab.click("Walk out")
+  tab.click("Start the week")
+  tab.click("Resign")
+  tab.click("Walk out")
+  tab.reload()
+  expect tab.texts(css(".best")) == ["Best week: $9.99", "Best week: $0.03"]
+}
+
+test "a second tab's Friday letter changes neither the week's pay nor the record" {
+  set_time_limit(120s)
+  first = open_friday(3)
+  second = test_tabs.open_tab("/")
+  second.set_frame_rate(10)
+  first.click("Take the letter")
+  first.paste("Your pad", "dear")
+  test_tabs.wait(1s)
+  take_letter(second, "dea")
+  second.click("Collect your pay")
+  expect second.texts(css(".total")) == ["Total $0.18"]
+  second.click("Work another week")
+  expect second.texts(css(".best")) == ["Best week: $9.99", "Best week: $0.18"]
 }
