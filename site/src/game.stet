@@ -33,6 +33,12 @@ pub fn start_week(pace: Pace) {
 }
 
 pub fn take_letter(week: Week, day: Day) {
+  claim before go_to(next) {
+    next is :dictation(assignment)
+      and assignment.day == day
+      and assignment.speed == week.pace.speed(day)
+  }
+
   go_to(:dictation(Assignment {
     seed: week.seed,
     day,

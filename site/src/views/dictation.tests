@@ -104,6 +104,18 @@ test "he's faster on Tuesday" {
   expect tab.is_visible("Hand it in")
 }
 
+// Monday's letter has 204 characters, and he starts after two seconds.
+test "he really speaks at the week's pace" {
+  (pace, finish) = each(("stroll", 56400ms), ("stride", 42800ms), ("stampede", 30800ms))
+  tab = open_week()
+  tab.store(:local, "career", `{"week":{"seed":2,"sheets":[],"pace":"` + pace + `"}}`)
+  tab.click("Take the letter")
+  wait(finish - 200ms)
+  expect not tab.is_visible("Hand it in")
+  wait(500ms)
+  expect tab.is_visible("Hand it in") and tab.attribute(css("progress"), "value") == "29"
+}
+
 test "Enter hands the letter in only once the last word is written" {
   tab = open_week()
   tab.click("Take the letter")
