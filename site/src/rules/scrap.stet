@@ -51,15 +51,34 @@ pub proof fn first_letter_can_go(letters: [u8], word: [u8]) {
 
 // Reads a pad of notes. Capitals don't matter, and anything but a letter ends a scrap.
 pub fn scraps_in(pad: Str) -> List<Scrap> {
+  claim result.map(scrap => scrap.bytes) == pad.bytes.map(letter_or_space).word_list()
+
   var spaced = ""
   for byte in pad.lower_ascii().bytes {
     spaced.push(if is_letter(byte) { byte } else { ' ' })
   }
 
+  prove spaced.bytes == pad.bytes.map(letter_or_space)
+  proof words_are_spellings(spaced)
   spaced.words().list().filter_map(word => Scrap.of(word))
+}
+
+spec fn letter_or_space(byte: u8) -> u8 {
+  match byte {
+    'a'..='z' => byte
+    'A'..='Z' => byte - 'A' + 'a'
+    else => ' '
+  }
 }
 
 // The same, without a last scrap that's still being written.
 pub fn finished_scraps_in(pad: Str) -> List<Scrap> {
   scraps_in(pad.lower_ascii().trim_end_chars(ascii_set_where(is_letter)))
+}
+
+proof fn words_are_spellings(text: [u8]) {
+  require every byte in text { is_letter(byte) or byte == ' ' }
+  claim every word in text.word_list() {
+    word.size > 0 and every byte in word { is_letter(byte) }
+  }
 }
