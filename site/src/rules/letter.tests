@@ -1,3 +1,5 @@
+import ./marking { Entry, mark }
+import ./notebook { Notebook }
 import ./scrap { scraps_in }
 import ./vocabulary { guess, vocabulary }
 
@@ -16,6 +18,20 @@ test "a letter greets the week's client, and has four paragraphs" (seed: Int, da
   expect text_of(tokens).starts_with("Dear {cast_for(seed).client},\n")
   expect tokens.count(token => token.ends_paragraph) == 4
   expect 25 <= tokens.size <= 60
+}
+
+test "a letter names only the week's goods and staff" (seed: Int, day: Day) {
+  cast = cast_for(seed)
+  for token in compose(seed, day) {
+    if phrases.goods.has(token.word) { expect token.word == cast.goods }
+    if phrases.staff.has(token.word) { expect token.word == cast.staff }
+  }
+}
+
+test "a letter that's written in full is right from start to finish" (seed: Int, day: Day) {
+  tokens = compose(seed, day)
+  page = mark(tokens, scraps_in(text_of(tokens)), Notebook())
+  expect page == tokens.map(token => Entry.right(token, token.word))
 }
 
 test "different weeks have different letters" {
