@@ -26,7 +26,6 @@ pub fn paragraphs(entries: [Entry]) -> List<Paragraph> {
   var found = List<Paragraph>(), from = 0
   for at, entry in entries {
     invariant 0 <= from <= at and (at < entries.size or from == at)
-    invariant every paragraph in found { is_paragraph(paragraph, entries) }
     invariant found.flat_map(it => entries[it.from..it.to]) == entries[..from]
     invariant every i in from..at { not ends_paragraph(entries[i]) }
 

@@ -78,7 +78,6 @@ pub fn mark(tokens: [Token], scraps: [Scrap], notebook: Notebook) -> List<Entry>
 
   var entries = List<Entry>()
   for at, pair in pairs {
-    invariant entries.filter_map(it => it.token()) == pairs[..at].filter_map(it => it.token())
     invariant entries.size == at and every i in 0..at {
       entries[i].token() == pairs[i].token() and entries[i].scrap() == pairs[i].scrap()
     }

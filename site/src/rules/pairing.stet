@@ -88,15 +88,7 @@ fn best_totals(scores: [List<Int>], scrap_count: Size) -> List<List<Int>> {
 
   var best = List.filled(scores.size + 1, List.filled(scrap_count + 1, 0))
   for t in reverse 0..scores.size {
-    invariant is_grid(best, scores.size + 1, scrap_count + 1)
-    invariant every i in 0..=scores.size {
-      every j in 0..=scrap_count {
-        if i >= t or j == scrap_count { is_filled(best, scores, scrap_count, i, j) }
-      }
-    }
-
     for s in reverse 0..scrap_count {
-      invariant is_grid(best, scores.size + 1, scrap_count + 1)
       invariant every i in 0..=scores.size {
         every j in 0..=scrap_count {
           if i > t or j == scrap_count or (i == t and j >= s) {

@@ -14,7 +14,6 @@ proof fn joining_keeps_words(texts: [Text], gap: Str) {
     (earlier, last) = (texts[..texts.size - 1], texts[texts.size - 1])
     joining_keeps_words(earlier, gap)
     space_keeps_words_apart(earlier.join(gap), gap[0], gap.bytes[1..] + last.bytes)
-    space_keeps_words_apart([], '\n', last)
   }
 }
 
