@@ -38,3 +38,14 @@ test "the best whole week is kept for each pace" {
 test "a career that's saved and read back is the same" (career: Career) {
   expect json.try_decode<Career>(json.encode(career)) == career
 }
+
+test "a saved week that has a day twice or out of turn isn't read" {
+  (days, is_read) = each(
+    ([Day.monday, :tuesday], true),
+    ([Day.monday, :monday], false),
+    ([Day.tuesday, :monday], false),
+  )
+  sheets = json.encode(days.map(day => sheet_of(day, "t")))
+  saved = `{"week":{"seed":1,"pace":"stride","sheets":` + sheets + "}}"
+  expect (json.try_decode<Career>(saved) is not none) == is_read
+}
