@@ -119,3 +119,30 @@ test "a second tab's Friday letter changes neither the week's pay nor the record
   second.click("Work another week")
   expect second.texts(css(".best")) == ["Best week: $9.99", "Best week: $0.18"]
 }
+
+test "walking out doesn't throw away a week that another tab began after the question" {
+  first = open_week()
+  first.click("Resign")
+  second = test_tabs.open_tab("/")
+  second.set_frame_rate(10)
+  second.click("Resign")
+  second.click("Walk out")
+  second.click("Start the week")
+  take_letter(second, "dear")
+  second.click("On to Tuesday")
+
+  first.click("Walk out")
+  expect second.texts(css("header li")) == ["Mon $0.02", "Tue", "Wed", "Thu", "Fri"]
+  expect first.is_visible("The week has moved on in another tab, so it's been kept.")
+}
+
+test "a tab that slept through the start of a week doesn't start another over it" {
+  tab = test_tabs.open_tab("/")
+  sheet = Sheet { day: :monday, tokens: tokens_of("The"), scraps: ["t"], notebook: Notebook() }
+  saved = `{"week":{"seed":2,"pace":"stride","sheets":[` + json.encode(sheet) + "]}}"
+  tab.store(:local, "career", saved, is_heard: false)
+
+  tab.click("Start the week")
+  expect tab.texts(css("header li")) == ["Mon $0.04", "Tue", "Wed", "Thu", "Fri"]
+  expect tab.is_visible("A week has already begun in another tab.")
+}
