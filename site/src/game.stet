@@ -69,7 +69,7 @@ pub fn teach(lesson: Lesson) -> Refusal? { @saved_notebook.change(it => it.teach
 
 pub fn forget(scrap: Str) { @saved_notebook.change(it => it.forget(scrap)) }
 
-pub fn leave_week() {
-  @saved_career.change(it => it.leave_week())
+pub fn leave_week(seen: Week) {
+  @saved_career.change(it => it.leave_week(seen))
   go_to(:desk)
 }

@@ -68,6 +68,12 @@ pub type Career {
       if (old self).best_cents(pace) is some(was) { @best_cents(pace) is some(now) and now >= was }
     }
   }
+  // A week keeps its letters until the player leaves it.
+  claim every method except [leave_week] {
+    if old @week is some(was) {
+      @week is some(now) and now.seed == was.seed and was.sheets.is_prefix_of(now.sheets)
+    }
+  }
 
 pub Career is Json
 
@@ -85,8 +91,12 @@ pub fn Career.start_week(edit self, seed: Int, pace: Pace) {
   @last_pace = pace
 }
 
-pub fn Career.leave_week(edit self) {
-  claim identical(self, Career { ..old self, week: none })
+// `seen` is the week as the player saw it when they chose to leave.
+pub fn Career.leave_week(edit self, seen: Week) {
+  claim identical(self, Career { ..old self, week: @week })
+
+  // No letter is thrown away that the player hadn't seen.
+  claim if old @week == seen { @week is none } else { @week == old @week }
 
   @week = none
 }

@@ -59,7 +59,7 @@ pub view Payslip(week: Week) {
             "Your best week at a {week.pace.name} paid {dollars(@best)}."
           }
         </p>
-        <button class="primary large" on.click={game.leave_week()}>"Work another week"</button>
+        <button class="primary large" on.click={game.leave_week(week)}>"Work another week"</button>
       </section>
     </div>
     <CarbonCopies sheets={week.sheets}/>

@@ -14,7 +14,7 @@ pub view TopBar() {
     // Elsewhere the pay would give away a letter that's still being typed.
     if game.screen is :desk and game.career.week is some(week) and week.today() is some(today) {
       <WeekSoFar week={week} today={today}/>
-      <button class="ghost" on.click={await resign()}>"Resign"</button>
+      <button class="ghost" on.click={await resign(week)}>"Resign"</button>
     }
     <button
       class="ghost icon"
@@ -40,7 +40,7 @@ view WeekSoFar(week: Week, today: Day) {
   </ol>
 }
 
-fn resign() {
+fn resign(week: Week) {
   is_sure = await dialog.confirm(
     "Resign from this week?",
     detail: "You'll lose its letters and its pay. Miss Pym keeps her notebook.",
@@ -48,5 +48,5 @@ fn resign() {
     decline: "Stay",
     is_destructive: true,
   )
-  if is_sure { game.leave_week() }
+  if is_sure { game.leave_week(week) }
 }
