@@ -28,7 +28,10 @@ pub fn go_to(next: Screen) {
 
 pub fn start_week(pace: Pace) {
   seed = Random.below(1_000_000_000)
-  @saved_career.change(it => it.start_week(seed, pace))
+  if not @saved_career.change(it => it.start_week(seed, pace)) {
+    toasts.show("A week has already begun in another tab.")
+  }
+
   go_to(:desk)
 }
 
@@ -70,6 +73,9 @@ pub fn teach(lesson: Lesson) -> Refusal? { @saved_notebook.change(it => it.teach
 pub fn forget(scrap: Str) { @saved_notebook.change(it => it.forget(scrap)) }
 
 pub fn leave_week(seen: Week) {
-  @saved_career.change(it => it.leave_week(seen))
+  if not @saved_career.change(it => it.leave_week(seen)) {
+    toasts.show("The week has moved on in another tab, so it's been kept.")
+  }
+
   go_to(:desk)
 }

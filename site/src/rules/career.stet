@@ -83,22 +83,33 @@ pub fn Career.best_cents(self, pace: Pace) -> Int? {
   @records.first_where(record => record.pace == pace)?.cents
 }
 
-pub fn Career.start_week(edit self, seed: Int, pace: Pace) {
-  claim @week is some(week) and week.seed == seed and week.pace == pace and week.sheets.is_empty()
-  claim @last_pace == pace and @records == old @records
+// Returns false if another tab has already begun one.
+pub fn Career.start_week(edit self, seed: Int, pace: Pace) -> Bool {
+  claim result == (old @week is none)
+  claim if not result { identical(self, old self) }
+  claim if result {
+    @week is some(week) and week.seed == seed and week.pace == pace and week.sheets.is_empty()
+  }
 
+  claim if result { @last_pace == pace and @records == old @records }
+
+  if @week is not none { return false }
   @week = Week(seed, pace)
   @last_pace = pace
+  true
 }
 
-// `seen` is the week as the player saw it when they chose to leave.
-pub fn Career.leave_week(edit self, seen: Week) {
+// `seen` is the week as the player saw it when they chose to leave. Returns false if another tab
+// has added to it since, or has begun another.
+pub fn Career.leave_week(edit self, seen: Week) -> Bool {
+  claim result == (@week is none)
   claim identical(self, Career { ..old self, week: @week })
 
   // No letter is thrown away that the player hadn't seen.
   claim if old @week == seen { @week is none } else { @week == old @week }
 
-  @week = none
+  if @week == seen { @week = none }
+  @week is none
 }
 
 // Returns false if another tab has already filed that day's letter, or has begun another week.

@@ -8,14 +8,15 @@ fn sheet_of(day: Day, pad: Str) -> Sheet {
 }
 
 fn work_week(edit career: Career, pace: Pace, pad: Str) {
-  career.start_week(1, pace)
+  if copy career.week is some(last) { expect career.leave_week(last) }
+  expect career.start_week(1, pace)
   for day in Day.all { expect career.file(1, sheet_of(day, pad)) }
 }
 
 test "only today's letter of this week can be filed" {
   var career = Career()
   expect not career.file(1, sheet_of(:monday, "t"))
-  career.start_week(1, :stride)
+  expect career.start_week(1, :stride)
   expect not career.file(2, sheet_of(:monday, "t"))
   expect not career.file(1, sheet_of(:tuesday, "t"))
   expect career.file(1, sheet_of(:monday, "t"))
@@ -33,6 +34,14 @@ test "the best whole week is kept for each pace" {
   work_week(edit career, :stride, "")
   work_week(edit career, :stroll, "the")
   expect Pace.all.map(pace => career.best_cents(pace)) == [some(10), some(20), none]
+}
+
+test "a week can't be left unseen once it has another letter" {
+  var career = Career()
+  expect career.start_week(1, :stride)
+  expect career.file(1, sheet_of(:monday, "t"))
+  expect not career.leave_week(Week(1, :stride))
+  expect career.week?.today() == :tuesday
 }
 
 test "a career that's saved and read back is the same" (career: Career) {
