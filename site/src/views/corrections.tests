@@ -47,3 +47,10 @@ test "the table has every misreading, even when each word is misread in the same
   expect tab.count(css(".misread")) == 29
   expect tab.texts(css("tbody tr:has(button) > :first-child")) == scrap.scraps_in(monday)
 }
+
+test "the letter itself doesn't go on suggesting a scrap that a new lesson has spoiled" {
+  tab = open_week()
+  take_letter(tab, untidy_pad)
+  teach(tab, "dpm", "deposit")
+  expect tab.texts(css(".misread .shortest")) == ["capi", "dpm now dtm", "csor"]
+}
