@@ -1,0 +1,81 @@
+import json
+import random
+import test_tabs { BrowserTab, css, role }
+import ../helpers { monday, open_week, take_letter }
+import ../rules/career { Sheet }
+import ../rules/layout { misreadings }
+import ../rules/letter { tokens_of }
+import ../rules/marking { Misreading }
+import ../rules/notebook { Lesson, Notebook }
+import ../rules/scrap { Scrap, scraps_in }
+import ../rules/typist { expand }
+
+with test_tabs
+
+// Monday's letter, with each word cut to two letters. It was taken with a lesson that leaves "a"
+// without a scrap, and one that shortens the scrap for "trombones".
+fn hasty_sheet(day: Day) -> Sheet {
+  var notebook = Notebook()
+  _ = notebook.teach(Lesson { scrap: "a", word: "accounts" })
+  _ = notebook.teach(Lesson { scrap: "z", word: "trombones" })
+  pad = scraps_in(monday).map(word => word.first_bytes(2)).join(" ")
+  Sheet { day, tokens: tokens_of(monday), scraps: scraps_in(pad), notebook }
+}
+
+// Each old lesson may be forgotten, and each new one gives a suggested scrap to some other word.
+fn draw_later_notebook(seed: Int, sheet: Sheet) -> Notebook {
+  var rng = random.new(seed), notebook = copy sheet.notebook
+  for lesson in sheet.notebook.lessons {
+    if rng.below(2) == 0 { notebook.forget(lesson.scrap) }
+  }
+
+  suggested = misreadings(sheet.entries()).filter_map(it => Scrap.of(try it.shortest))
+  for scrap in rng.sample(suggested, 3) {
+    _ = notebook.teach(Lesson { scrap, word: sheet.tokens[rng.below(sheet.tokens.size)].word })
+  }
+
+  notebook
+}
+
+fn expect_suggestions_work(shown: [Text], mistakes: [Misreading], notebook: Notebook) {
+  expect shown.size == mistakes.size
+  for at, mistake in mistakes {
+    offered = shown[at].cut_text(" now ").1 else shown[at]
+    if offered is "no scrap works" | "(none)" {
+      expect expand(mistake.token.word, notebook) != mistake.token.word
+    } else {
+      expect expand(offered, notebook) == mistake.token.word
+    }
+  }
+}
+
+test "every scrap that's suggested on a letter or under it works, whatever is taught later" {
+  set_time_limit(120s)
+  sheet = hasty_sheet(:monday)
+  tab = open_week()
+  tab.store(:local, "notebook", json.encode(sheet.notebook))
+  take_letter(tab, sheet.scraps.join(" "))
+
+  for seed in 0..10 {
+    notebook = draw_later_notebook(seed, sheet)
+    tab.store(:local, "notebook", json.encode(notebook))
+    for place in [".misread .shortest", "td .suggestion"] {
+      expect_suggestions_work(tab.texts(css(place)), misreadings(sheet.entries()), notebook)
+    }
+  }
+}
+
+test "every scrap that's suggested on the payslip's letters works, whatever was taught later" {
+  set_time_limit(120s)
+  sheet = hasty_sheet(:friday)
+  sheets = json.encode(Day.all.map(hasty_sheet))
+  tab = open_week()
+  tab.store(:local, "career", `{"week":{"seed":2,"pace":"stride","sheets":` + sheets + "}}")
+
+  for seed in 0..10 {
+    notebook = draw_later_notebook(seed, sheet)
+    tab.store(:local, "notebook", json.encode(notebook))
+    shown = tab.texts(css(".misread .shortest"))
+    expect_suggestions_work(shown, misreadings(sheet.entries()), notebook)
+  }
+}
