@@ -1,4 +1,3 @@
 section { --row-background: var(--paper); }
 .handwriting { font-size: 1.1rem; }
 .handwriting, .typewritten { overflow-wrap: anywhere; white-space: normal; }
-del { color: var(--faint-ink); }

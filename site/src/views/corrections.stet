@@ -6,9 +6,9 @@ import ../game
 import ../rules/marking { Misreading }
 import ../rules/notebook { Lesson }
 import ../rules/scrap { Scrap, Word }
-import ../rules/shortest { shortest_scrap }
 import ../rules/typist { expand }
 import ./lessons { explain }
+import ./suggestion { Suggestion }
 
 data Correction { id: Text, said: Word, wrote: Scrap, typed: Text, shortest: Text? }
 Correction is fields.Fields
@@ -32,7 +32,9 @@ pub view Corrections(misreadings: [Misreading]) {
           "said" => "{row.said}"
           "wrote" => <span class="handwriting">{row.wrote}</span>
           "typed" => <span class="typewritten">{row.typed}</span>
-          "shortest" => <Shortest row={row}/>
+          "shortest" => <span class="suggestion handwriting">
+            <Suggestion word={row.said} was={row.shortest}/>
+          </span>
           else => <TeachButton lesson={Lesson { scrap: row.wrote, word: row.said }}/>
         }
       }
@@ -48,19 +50,6 @@ fn correction(at: Int, misreading: Misreading) -> Correction {
     typed: misreading.typed,
     shortest: misreading.shortest,
   }
-}
-
-// A lesson that's given after the letter can spoil its suggestion, or improve on it.
-view Shortest(row: Correction) {
-  live now = shortest_scrap(row.said, game.notebook)
-
-  <span class="suggestion">
-    if @now != row.shortest {
-      <del>{row.shortest else "none"}</del>
-      " now "
-    }
-    <span class="handwriting">{@now else "(none)"}</span>
-  </span>
 }
 
 view TeachButton(lesson: Lesson) {

@@ -41,7 +41,7 @@ fn expect_suggestions_work(shown: [Text], mistakes: [Misreading], notebook: Note
   expect shown.size == mistakes.size
   for at, mistake in mistakes {
     offered = shown[at].cut_text(" now ").1 else shown[at]
-    if offered is "no scrap works" | "(none)" {
+    if offered == "no scrap works" {
       expect expand(mistake.token.word, notebook) != mistake.token.word
     } else {
       expect expand(offered, notebook) == mistake.token.word

@@ -1,0 +1,2 @@
+del, small { color: var(--faint-ink); }
+small { font-style: normal; }
