@@ -128,6 +128,15 @@ test "Enter hands the letter in only once the last word is written" {
   expect not tab.is_visible("Your pad")
 }
 
+test "Enter before the sign-off doesn't hand the letter in, even after a slip of the finger" {
+  tab = open_week()
+  tab.click("Take the letter")
+  wait(44s)
+  tab.type("Your pad", "with a modest " + each("feposit", "de po sit"))
+  tab.press("enter")
+  expect tab.is_visible("Your pad")
+}
+
 test "a reload in the middle of a letter goes back to that day's briefing" {
   tab = open_week()
   tab.click("Take the letter")
