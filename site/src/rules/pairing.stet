@@ -2,7 +2,7 @@
 // add some, so one slip mustn't put every later scrap against the wrong word.
 import ./letter { Token }
 import ./notebook { Notebook }
-import ./scrap { Scrap, fits }
+import ./scrap { Scrap, could_mean, fits }
 
 part proofs/pairing
 
@@ -110,6 +110,17 @@ pub fn words_covered(tokens: [Token], scraps: [Scrap], notebook: Notebook) -> In
   pairs = pair_by_likeness(tokens, scraps, notebook)
   last = pairs.find_last_where(pair => pair is :both(_, _)) else return 0
   pairs[..last + 1].count(pair => pair.token() is not none)
+}
+
+// Whether the player has got to the end of the letter.
+pub fn is_all_written(tokens: [Token], scraps: [Scrap], notebook: Notebook) -> Bool {
+  // The last thing on the pad really is a way to write his last word.
+  claim if result {
+    (scraps.last(), tokens.last()) is (some(scrap), some(token))
+      and (could_mean(scrap, token.word) or notebook.meaning(scrap) == token.word)
+  }
+
+  not tokens.is_empty() and words_covered(tokens, scraps, notebook) == tokens.size
 }
 
 fn pair_by_likeness(tokens: [Token], scraps: [Scrap], notebook: Notebook) -> List<Pair> {

@@ -1,5 +1,6 @@
-import ./letter { tokens_of }
+import ./letter { compose, tokens_of }
 import ./notebook { Lesson }
+import ./phrases { Day }
 import ./scrap { scraps_in }
 
 fn paired(said: Str, pad: Str, notebook: Notebook = Notebook()) -> Text {
@@ -34,4 +35,16 @@ test "the player's place is after the last word that has a scrap" {
     pad => words_covered(tokens, scraps_in(pad), Notebook())
   )
   expect places == [0, 1, 3, 5]
+}
+
+test "a letter is all written at its last scrap, and at none before" (seed: Int, day: Day) {
+  tokens = compose(seed, day)
+  var notebook = Notebook()
+  _ = notebook.teach(Lesson { scrap: "zz", word: tokens[tokens.size - 1].word })
+  var scraps = scraps_in(tokens.map(token => token.word.first_bytes(2)).join(" "))
+  if seed % 2 == 0 { scraps[scraps.size - 1] = "zz" }
+
+  for written in 0..=scraps.size {
+    expect is_all_written(tokens, scraps[..written], notebook) == (written == scraps.size)
+  }
 }

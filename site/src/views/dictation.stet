@@ -2,7 +2,7 @@
 import icons { Icon }
 import ../game { Assignment }
 import ../rules/letter { Token }
-import ../rules/pairing { words_covered }
+import ../rules/pairing { is_all_written, words_covered }
 import ../rules/scrap { finished_scraps_in, scraps_in }
 import ../rules/timetable { Timetable }
 import ../scene/boss { Mood }
@@ -52,8 +52,8 @@ pub view Dictation(assignment: Assignment) {
 
   // Someone who's behind may press Enter for a new paragraph, so it only ends a finished letter.
   fn press_enter(event: KeyEvent) {
-    written = words_covered(assignment.tokens[..@spoken], scraps_in(@pad), assignment.notebook)
-    if written < assignment.tokens.size { return }
+    if @spoken < assignment.tokens.size { return }
+    if not is_all_written(assignment.tokens, scraps_in(@pad), assignment.notebook) { return }
     event.prevent_default()
     game.hand_in(@pad)
   }
