@@ -28,8 +28,12 @@ pub fn Pair.scrap(self) -> Scrap? {
 // How much a scrap looks like an attempt at a word. It's never zero, so that a scrap that looks
 // like nothing still stands for the word whose place it's in.
 pub fn likeness(word: Str, scrap: Str, notebook: Notebook) -> Int {
-  if fits(scrap, word) or notebook.meaning(scrap) == word { return 8 }
+  if stands_for(scrap, word, notebook) { return 8 }
   if scrap.get(0) == word.get(0) { 4 } else { 2 }
+}
+
+fn stands_for(scrap: Str, word: Str, notebook: Notebook) -> Bool {
+  fits(scrap, word) or notebook.meaning(scrap) == word
 }
 
 // Pairs them so that their scores add up to as much as they can. `scores` has a row for each token
@@ -120,7 +124,8 @@ pub fn is_all_written(tokens: [Token], scraps: [Scrap], notebook: Notebook) -> B
       and (could_mean(scrap, token.word) or notebook.meaning(scrap) == token.word)
   }
 
-  not tokens.is_empty() and words_covered(tokens, scraps, notebook) == tokens.size
+  (some(scrap), some(token)) = (scraps.last(), tokens.last()) else return false
+  stands_for(scrap, token.word, notebook) and words_covered(tokens, scraps, notebook) == tokens.size
 }
 
 fn pair_by_likeness(tokens: [Token], scraps: [Scrap], notebook: Notebook) -> List<Pair> {
