@@ -144,3 +144,19 @@ test "a reload in the middle of a letter goes back to that day's briefing" {
   tab.reload()
   expect tab.is_visible("Monday: The sales pitch")
 }
+
+test "the browser asks before a reload loses what's on the pad, and at no other time" {
+  tab = open_week()
+  tab.click("Take the letter")
+  wait(3s)
+  tab.reload()
+  take_letter(tab, "dear")
+  tab.reload()
+  expect tab.browser_messages() == []
+
+  tab.click("Take the letter")
+  tab.type("Your pad", "dr cptn")
+  if each(false, true) { tab.press("escape") }
+  tab.reload()
+  expect tab.browser_messages() == ["Leave site?"]
+}
