@@ -1,5 +1,6 @@
 // The boss talks, and the player writes.
 import icons { Icon }
+import router
 import ../game { Assignment }
 import ../rules/letter { Token }
 import ../rules/pairing { is_all_written, words_covered }
@@ -42,6 +43,13 @@ pub view Dictation(assignment: Assignment) {
     }
 
     game.hand_in(@pad)
+  }
+
+  // The pad isn't saved until it's handed in.
+  task guard_pad {
+    run while not @pad.is_blank()
+
+    await router.ask_before_leaving("Leave this letter unfinished?")
   }
 
   task speak {
