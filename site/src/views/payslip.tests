@@ -146,3 +146,18 @@ test "a tab that slept through the start of a week doesn't start another over it
   expect tab.texts(css("header li")) == ["Mon $0.04", "Tue", "Wed", "Thu", "Fri"]
   expect tab.is_visible("A week has already begun in another tab.")
 }
+
+test "a saved week that can't be read is set aside, and the best weeks are kept" {
+  tab = open_week()
+  saved =
+    `{"week":{"seed":2,"pace":"sprint","sheets":[]},"records":[{"pace":"stride","cents":512}]}`
+  tab.store(:local, "career", saved)
+  tab.reload()
+  expect tab.texts(css(".best")) == ["Best week: $5.12"]
+
+  tab.click("Start the week")
+  tab.click("Resign")
+  tab.click("Walk out")
+  tab.reload()
+  expect tab.texts(css(".best")) == ["Best week: $5.12"]
+}
