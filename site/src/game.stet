@@ -1,7 +1,7 @@
 // What's saved, which screen is showing, and the moves between screens.
 import storage
 import widgets/toasts
-import ./rules/career { Career, Sheet, Week }
+import ./rules/career { Career, Sheet, Week, read_career }
 import ./rules/letter { Token }
 import ./rules/notebook { Lesson, Notebook, Refusal }
 import ./rules/phrases { Day }
@@ -16,7 +16,7 @@ pub type Screen = desk | dictation(Assignment) | finished(Sheet)
 pub var screen = Screen.desk
 
 live saved_notebook = storage.slot("notebook", Notebook())
-live saved_career = storage.slot("career", Career())
+live saved_career = storage.slot("career", Career(), from_text: read_career)
 
 pub live notebook = @saved_notebook.value
 pub live career = @saved_career.value

@@ -79,6 +79,8 @@ pub Career is Json
 
 pub fn Career.new() -> Career { Career {} }
 
+pub fn read_career(saved: Str) -> Career? { json.try_decode<Career>(saved) }
+
 pub fn Career.best_cents(self, pace: Pace) -> Int? {
   @records.first_where(record => record.pace == pace)?.cents
 }

@@ -45,7 +45,7 @@ test "a week can't be left unseen once it has another letter" {
 }
 
 test "a career that's saved and read back is the same" (career: Career) {
-  expect json.try_decode<Career>(json.encode(career)) == career
+  expect read_career(json.encode(career)) == career
 }
 
 test "a saved week that has a day twice or out of turn isn't read" {
@@ -57,4 +57,22 @@ test "a saved week that has a day twice or out of turn isn't read" {
   sheets = json.encode(days.map(day => sheet_of(day, "t")))
   saved = `{"week":{"seed":1,"pace":"stride","sheets":` + sheets + "}}"
   expect (json.try_decode<Career>(saved) is not none) == is_read
+}
+
+test "whatever is saved as the week or the pace, the records are read" (
+  records: List<Payday>,
+  week: Week,
+  seed: Int,
+) {
+  name = ["seed", "pace", "sheets", "day", "word", "scraps", "lessons"][seed.floor_mod(7)]
+  week_text = each(json.encode(week).replace("\"{name}\":", `"other":`), "7", "[]", "null")
+  pace_text = each(`"stroll"`, `"sprint"`)
+  saved = `{"week":`
+    + week_text
+    + `,"last_pace":`
+    + pace_text
+    + `,"records":`
+    + json.encode(records)
+    + "}"
+  expect read_career(saved)?.records == records
 }
