@@ -79,7 +79,15 @@ pub Career is Json
 
 pub fn Career.new() -> Career { Career {} }
 
-pub fn read_career(saved: Str) -> Career? { json.try_decode<Career>(saved) }
+data JustRecords { records: List<Payday> }
+JustRecords is Json
+
+// A week that can't be read is set aside, and doesn't take the best weeks with it.
+pub fn read_career(saved: Str) -> Career? {
+  if json.try_decode<Career>(saved) is some(career) { return career }
+  kept = try json.try_decode<JustRecords>(saved)
+  Career { records: kept.records }
+}
 
 pub fn Career.best_cents(self, pace: Pace) -> Int? {
   @records.first_where(record => record.pace == pace)?.cents

@@ -160,4 +160,5 @@ test "a saved week that can't be read is set aside, and the best weeks are kept"
   tab.click("Walk out")
   tab.reload()
   expect tab.texts(css(".best")) == ["Best week: $5.12"]
+  expect tab.stored(:local, "career.replaced") == saved
 }
