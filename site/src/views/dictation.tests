@@ -160,3 +160,12 @@ test "the browser asks before a reload loses what's on the pad, and at no other 
   tab.reload()
   expect tab.browser_messages() == ["Leave site?"]
 }
+
+test "his words stay in sight while the player writes on a phone that's on its side" {
+  tab = open_week()
+  tab.resize(740, 340)
+  tab.click("Take the letter")
+  wait(5s)
+  tab.press("d")
+  expect tab.bounding_box(css(".speech")).y >= 0.0
+}
