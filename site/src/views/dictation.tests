@@ -1,4 +1,4 @@
-import test_tabs { css, open_tab, role, wait }
+import test_tabs { BrowserTab, css, open_tab, role, wait }
 import ../helpers { monday, open_week, take_letter }
 
 with test_tabs
@@ -168,4 +168,29 @@ test "his words stay in sight while the player writes on a phone that's on its s
   wait(5s)
   tab.press("d")
   expect tab.bounding_box(css(".speech")).y >= 0.0
+}
+
+fn expect_speech_and_pad_in_sight(tab: BrowserTab, height: Int) {
+  (speech, pad) = (tab.bounding_box(css(".speech")), tab.bounding_box("Your pad"))
+  expect speech.y >= 0.0 and not speech.overlaps(pad)
+  expect pad.y + 20.0 < F64(height)
+}
+
+test "his words and the pad are in sight together, in a window of any shape" {
+  set_time_limit(120s)
+  (width, height) = (each(360, 740, 1280), each(320, 430, 560))
+  tab = open_week()
+  tab.resize(width, height)
+  tab.click("Take the letter")
+  wait(3s)
+  tab.press("d")
+  expect_speech_and_pad_in_sight(tab, height)
+
+  for _ in 0..5 { tab.press("enter") }
+  expect_speech_and_pad_in_sight(tab, height)
+
+  tab.press("escape")
+  tab.press("enter")
+  tab.press("d")
+  expect_speech_and_pad_in_sight(tab, height)
 }
