@@ -1,5 +1,5 @@
 .stage {
-  overflow: hidden;
+  overflow: clip;
   container-type: inline-size;
   border-radius: 14px;
   background: repeating-linear-gradient(90deg, #ecd59f 0 26px, #e7cd92 26px 52px);
@@ -16,6 +16,9 @@
   font: clamp(1.05rem, 0.7rem + 1.6cqi, 1.5rem) / 1.4 var(--serif);
 }
 .bubble > :global(p) { text-align: center; }
+
+/* In a short window, writing scrolls the page. The drawing then slides away under his words. */
+.bubble:has(> :global(.speech)) { position: sticky; top: 0; }
 
 /* The height never drops below the drawing's own, so its top, with the bubble's tail, isn't cropped. */
 svg {
