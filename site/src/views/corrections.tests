@@ -54,3 +54,12 @@ test "the letter itself doesn't go on suggesting a scrap that a new lesson has s
   teach(tab, "dpm", "deposit")
   expect tab.texts(css(".misread .shortest")) == ["capi", "dpm now dtm", "csor"]
 }
+
+test "a scrap that works again once a lesson is forgotten isn't said to be taught" {
+  tab = open_week()
+  teach(tab, "t", "trombones")
+  take_letter(tab, "receives t personal")
+  tab.click("Forget t")
+  expect tab.texts(css("tbody button")) == ["Works now"]
+  expect tab.is_disabled("Teach her t for the")
+}
