@@ -65,6 +65,24 @@ test "every scrap that's suggested on a letter or under it works, whatever is ta
   }
 }
 
+test "a row of the table says that it's taught exactly when it's in the notebook" {
+  set_time_limit(120s)
+  sheet = hasty_sheet(:monday)
+  mistakes = misreadings(sheet.entries())
+  lessons = mistakes.map(it => Lesson { scrap: it.scrap, word: it.token.word })
+  tab = open_week()
+  tab.store(:local, "notebook", json.encode(sheet.notebook))
+  take_letter(tab, sheet.scraps.join(" "))
+
+  for seed in 0..10 {
+    var notebook = draw_later_notebook(seed, sheet)
+    _ = notebook.teach(lessons[seed])
+    tab.store(:local, "notebook", json.encode(notebook))
+    expect tab.texts(css("tbody button")).map(label => label == "Taught")
+      == lessons.map(lesson => notebook.lessons.has(lesson))
+  }
+}
+
 test "every scrap that's suggested on the payslip's letters works, whatever was taught later" {
   set_time_limit(120s)
   sheet = hasty_sheet(:friday)
