@@ -58,6 +58,9 @@ view TeachButton(lesson: Lesson) {
     toasts.show(explain(refusal, lesson.scrap), kind: :warning)
   }
 
+  live is_taught = game.notebook.lessons.has(lesson)
+
+  // She may guess it by herself, if the lesson that misled her has been forgotten.
   live is_known = expand(lesson.scrap, game.notebook) == lesson.word
 
   <button
@@ -66,6 +69,6 @@ view TeachButton(lesson: Lesson) {
     aria-label="Teach her {lesson.scrap} for {lesson.word}"
     on.click={teach()}
   >
-    if @is_known { "Taught" } else { "Teach it" }
+    if @is_taught { "Taught" } else if @is_known { "Works now" } else { "Teach it" }
   </button>
 }
