@@ -2,7 +2,7 @@
 import storage
 import widgets/toasts
 import ./rules/career { Career, Sheet, Week, read_career }
-import ./rules/letter { Token }
+import ./rules/letter { Token, compose }
 import ./rules/notebook { Lesson, Notebook, Refusal }
 import ./rules/phrases { Day }
 import ./rules/scrap { scraps_in }
@@ -40,6 +40,9 @@ pub fn take_letter(week: Week, day: Day) {
     next is :dictation(assignment)
       and assignment.day == day
       and assignment.speed == week.pace.speed(day)
+      and assignment.seed == week.seed
+      and assignment.tokens == compose(week.seed, day)
+      and assignment.notebook == @notebook
   }
 
   go_to(:dictation(Assignment {

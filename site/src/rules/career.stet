@@ -7,13 +7,22 @@ import ./phrases { Day }
 import ./scrap { Scrap }
 import ./tally { pay_for, tally }
 import ./timetable { Pace }
+import ./typist { type_up }
 
 // A letter that's been taken. It has the notebook as it was then, so that a later lesson can't
 // change a page that's already typed.
 pub data Sheet { day: Day, tokens: List<Token>, scraps: List<Scrap>, notebook: Notebook }
 pub Sheet is Json
 
-pub fn Sheet.entries(self) -> List<Entry> { mark(@tokens, @scraps, @notebook) }
+pub fn Sheet.entries(self) -> List<Entry> {
+  claim result.filter_map(entry => entry.token()) == @tokens
+  claim result.filter_map(entry => entry.scrap()) == @scraps
+  claim every entry in result {
+    if entry.scrap() is some(scrap) { entry.typed() == type_up(scrap, @notebook) }
+  }
+
+  mark(@tokens, @scraps, @notebook)
+}
 
 fn Sheet.cents(self) -> Int {
   claim result == pay_for(mark(@tokens, @scraps, @notebook))

@@ -4,6 +4,9 @@ import ./scrap { Scrap, Word }
 
 pub const max_lessons = 5
 
+// The figure in README.md. The claims below use the constant, so they'd share a slip in it.
+claim max_lessons == 5
+
 pub data Lesson { key scrap: Scrap, word: Word }
 pub Lesson is Json
 
