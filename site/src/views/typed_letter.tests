@@ -1,3 +1,4 @@
+// What a marked letter and its table say once the notebook has changed.
 import json
 import random
 import test_tabs { BrowserTab, css, role }
