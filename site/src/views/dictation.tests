@@ -48,6 +48,16 @@ test "his words fade, and the player's place moves on with each finished scrap" 
   expect tab.texts(css(".word")) == ["Captain", "Babcock,", "I", "understand", "that"]
 }
 
+test "an apostrophe doesn't move the player's place" {
+  tab = open_week()
+  tab.click("Take the letter")
+  wait(7s)
+  tab.type("Your pad", "dr bab'")
+  expect tab.texts(css(".next")) == ["Captain"]
+  tab.type("Your pad", "dr bab'k ")
+  expect tab.texts(css(".next")) == ["I"]
+}
+
 test "a pause stops the clock, hides his words and locks the pad" {
   tab = open_week()
   tab.click("Take the letter")

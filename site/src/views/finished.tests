@@ -137,3 +137,15 @@ test "the page, the table, the wages and the copy all show the marked entries" {
   expect tab.copied() == layout.plain_text(entries)
   expect tab.texts(css(".body p")).filter(line => line != "").join("\n\n") == tab.copied()
 }
+
+test "a letter with apostrophes in its scraps can be perfect" {
+  tab = open_week()
+  pad = monday
+    .replace("your ", "y'r ")
+    .replace("department", "dep'rtm't")
+    .replace("receives", "rec’v’s")
+  take_letter(tab, pad)
+  expect tab.texts(css("dt"))
+    == ["29 of 29 words right", "8 letters saved in those", "0 misread, 0 missed, 0 extra", "Total"]
+  expect tab.texts(css(".total dd")) == ["$0.66"] and tab.texts(css(".stamp")) == ["Framed"]
+}

@@ -77,3 +77,16 @@ test "a damaged notebook is treated as blank" {
   tab.reload()
   expect tab.is_visible("0 of 5")
 }
+
+test "an apostrophe is passed over in a scrap that's tried or taught, and a hyphen isn't" {
+  tab = open_week()
+  tab.type("You write", "rec'd ' dep’t")
+  expect tab.texts(css("output")) == ["record desperate"]
+  tab.type("You write", "rec-d")
+  expect tab.texts(css("output")) == ["reach do"]
+
+  teach(tab, "dep't", "department")
+  expect tab.texts(css(".lesson .handwriting")) == ["dept"]
+  tab.type("You write", "dept dep't")
+  expect tab.texts(css("output")) == ["department department"]
+}
