@@ -51,24 +51,34 @@ pub proof fn first_letter_can_go(letters: [u8], word: [u8]) {
 
 // Reads a pad of notes. Capitals don't matter, and anything but a letter ends a scrap.
 pub fn scraps_in(pad: Str) -> List<Scrap> {
-  claim result.map(scrap => scrap.bytes) == pad.bytes.map(letter_or_space).word_list()
+  claim result.map(scrap => scrap.bytes) == as_read(pad).map(letter_or_space).word_list()
 
   var spaced = ""
   for byte in pad.lower_ascii().bytes {
     spaced.push(if is_letter(byte) { byte } else { ' ' })
   }
 
-  prove spaced.bytes == pad.bytes.map(letter_or_space)
+  prove spaced.bytes == as_read(pad).map(letter_or_space)
   proof words_are_spellings(spaced)
   spaced.words().list().filter_map(word => Scrap.of(word))
 }
 
-spec fn letter_or_space(byte: u8) -> u8 {
-  match byte {
-    'a'..='z' => byte
-    'A'..='Z' => byte - 'A' + 'a'
+// The characters that count, which are all but the apostrophes.
+spec fn as_read(pad: Str) -> [Char] { pad.char_list().filter(c => c is not '\'' | '‘' | '’') }
+
+spec fn letter_or_space(c: Char) -> u8 {
+  match c {
+    'a'..='z' => u8(u32(c))
+    'A'..='Z' => u8(u32(c)) - 'A' + 'a'
     else => ' '
   }
+}
+
+// Adding apostrophes to a pad, or taking them out, leaves its scraps as they were. They're all that
+// a sheet keeps of the pad, so her page and the pay stay the same too.
+pub proof fn apostrophes_change_nothing(pad: Str, other: Str) {
+  require as_read(pad) == as_read(other)
+  claim scraps_in(pad) == scraps_in(other)
 }
 
 // The same, without a last scrap that's still being written.
