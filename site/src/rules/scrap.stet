@@ -49,12 +49,27 @@ pub proof fn first_letter_can_go(letters: [u8], word: [u8]) {
   if word.size > 0 { first_letter_can_go(letters, word[1..]) }
 }
 
-// Reads a pad of notes. Capitals don't matter, and anything but a letter ends a scrap.
+fn is_apostrophe(c: Char) -> Bool { c is '\'' | '‘' | '’' }
+
+// An apostrophe is read as if it weren't there, wherever a scrap is written.
+pub fn without_apostrophes(text: Str) -> Text {
+  var kept = ""
+  for c in text.chars {
+    if not is_apostrophe(c) { kept.push_char(c) }
+  }
+
+  kept
+}
+
+// Reads a pad of notes. Capitals and apostrophes don't matter, and anything else but a letter ends
+// a scrap.
 pub fn scraps_in(pad: Str) -> List<Scrap> {
   claim result.map(scrap => scrap.bytes) == as_read(pad).map(letter_or_space).word_list()
 
   var spaced = ""
-  for byte in pad.lower_ascii().bytes {
+  for c in pad.char_list() {
+    if is_apostrophe(c) { continue }
+    byte = (u8.of(u32(c)) else ' ').lower_ascii()
     spaced.push(if is_letter(byte) { byte } else { ' ' })
   }
 
@@ -83,7 +98,7 @@ pub proof fn apostrophes_change_nothing(pad: Str, other: Str) {
 
 // The same, without a last scrap that's still being written.
 pub fn finished_scraps_in(pad: Str) -> List<Scrap> {
-  scraps_in(pad.lower_ascii().trim_end_chars(ascii_set_where(is_letter)))
+  scraps_in(without_apostrophes(pad).lower_ascii().trim_end_chars(ascii_set_where(is_letter)))
 }
 
 proof fn words_are_spellings(text: [u8]) {

@@ -3,7 +3,7 @@ import icons { Icon }
 import widgets/combobox
 import ../game
 import ../rules/notebook { Lesson, Refusal, max_lessons }
-import ../rules/scrap { Scrap, Word }
+import ../rules/scrap { Scrap, Word, without_apostrophes }
 import ../rules/vocabulary { guess, vocabulary }
 
 const most_completions = 6
@@ -54,7 +54,7 @@ view LessonForm() {
   var problem: Text? = none
 
   fn submit() {
-    @problem = try_to_teach(tidy(@scrap), tidy(@word))
+    @problem = try_to_teach(tidy(without_apostrophes(@scrap)), tidy(@word))
     if @problem is not none { return }
     @scrap = ""
     @word = ""
