@@ -149,3 +149,9 @@ test "a letter with apostrophes in its scraps can be perfect" {
     == ["29 of 29 words right", "8 letters saved in those", "0 misread, 0 missed, 0 extra", "Total"]
   expect tab.texts(css(".total dd")) == ["$0.66"] and tab.texts(css(".stamp")) == ["Framed"]
 }
+
+test "apostrophes don't crowd the end of a letter off the pad" {
+  tab = open_week()
+  take_letter(tab, "'".repeat(900) + monday)
+  expect tab.texts(css(".total dd")) == ["$0.58"]
+}
