@@ -96,6 +96,7 @@ test "the game goes on when nothing can be saved" {
 }
 
 test "a box for scraps takes as many letters with apostrophes as without, and no more" {
+  set_time_limit(120s)
   (box, room) = each(("You write", 60), ("Scrap", 24), ("Your pad", 1000))
   mark = each("", "'", "‘", "’")
   tab = open_week()

@@ -49,7 +49,7 @@ pub proof fn first_letter_can_go(letters: [u8], word: [u8]) {
   if word.size > 0 { first_letter_can_go(letters, word[1..]) }
 }
 
-fn is_apostrophe(c: Char) -> Bool { c is '\'' | '‘' | '’' }
+pub fn is_apostrophe(c: Char) -> Bool { c is '\'' | '‘' | '’' }
 
 // An apostrophe is read as if it weren't there, wherever a scrap is written.
 pub fn without_apostrophes(text: Str) -> Text {

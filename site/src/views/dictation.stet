@@ -4,6 +4,7 @@ import router
 import ../game { Assignment }
 import ../rules/letter { Token }
 import ../rules/pairing { is_all_written, words_covered }
+import ../rules/room { fit_edit }
 import ../rules/scrap { finished_scraps_in, scraps_in }
 import ../rules/timetable { Timetable }
 import ../scene/boss { Mood }
@@ -12,6 +13,8 @@ import ../sound
 
 // A longer gap between frames means that the page was asleep, which shouldn't cost any words.
 const longest_frame_ms = 250.0
+
+const pad_room = 1000
 
 pub view Dictation(assignment: Assignment) {
   var elapsed_ms = 0.0
@@ -88,15 +91,15 @@ pub view Dictation(assignment: Assignment) {
       <textarea
         class="handwriting"
         aria-label="Your pad"
-        value={edit @pad}
+        value={@pad}
         autofocus={not @is_paused}
         disabled={@is_paused}
-        maxlength="1000"
         placeholder="Scribble here…"
         autocomplete="off"
         autocapitalize="off"
         autocorrect="off"
         spellcheck="false"
+        on.input={@pad = fit_edit(@pad, value, pad_room)}
         on.blur={@is_paused = true}
         on.keydown.escape={@is_paused = true}
         on.keydown.enter={press_enter(event)}

@@ -3,10 +3,12 @@ import icons { Icon }
 import widgets/combobox
 import ../game
 import ../rules/notebook { Lesson, Refusal, max_lessons }
+import ../rules/room { fit_edit }
 import ../rules/scrap { Scrap, Word, without_apostrophes }
 import ../rules/vocabulary { guess, vocabulary }
 
 const most_completions = 6
+const scrap_room = 24
 
 pub view Lessons() {
   live lessons = game.notebook.lessons
@@ -74,11 +76,11 @@ view LessonForm() {
       <input
         id="new-scrap"
         class="handwriting"
-        value={edit @scrap}
-        maxlength="24"
+        value={@scrap}
         autocomplete="off"
         autocapitalize="off"
         spellcheck="false"
+        on.input={@scrap = fit_edit(@scrap, value, scrap_room)}
       />
     </label>
     <label>

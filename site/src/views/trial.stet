@@ -1,10 +1,12 @@
 // A place to try scraps on the typist, with nothing at stake.
 import ../game
+import ../rules/room { fit_edit }
 import ../rules/scrap { scraps_in }
 import ../rules/typist { type_up }
 import ../rules/vocabulary { candidates, vocabulary }
 
 const most_candidates = 6
+const pad_room = 60
 
 pub view Trial(example: Str = "") {
   var pad = Text(example)
@@ -16,12 +18,12 @@ pub view Trial(example: Str = "") {
       "You write"
       <input
         class="handwriting"
-        value={edit @pad}
-        maxlength="60"
+        value={@pad}
         placeholder="any scrap"
         autocomplete="off"
         autocapitalize="off"
         spellcheck="false"
+        on.input={@pad = fit_edit(@pad, value, pad_room)}
       />
     </label>
     <div>
