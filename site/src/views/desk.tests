@@ -1,6 +1,14 @@
 // Opening the week's letters again from a morning's briefing.
+import json
+import random
 import test_tabs { BrowserTab, css }
 import ../helpers { open_week, take_letter, teach, untidy_pad }
+import ../rules/career { Sheet }
+import ../rules/layout { misreadings, text_of }
+import ../rules/letter { compose }
+import ../rules/notebook { Lesson, Notebook }
+import ../rules/scrap { scraps_in }
+import ../rules/tally { dollars, tally }
 
 with test_tabs
 
@@ -46,4 +54,39 @@ test "lessons from a reopened letter change its suggestions and the next letter,
   take_letter(tab, "cust dpm")
   expect tab.texts(css(".typed")).map(word => word.lower_ascii().replace(",", ""))
     == ["customer", "deposit"]
+}
+
+// Each word is cut short at random. The notebook has a lesson that's since been forgotten.
+fn draw_sheet(seed: Int, day: Day) -> Sheet {
+  var rng = random.stream(seed, Int(day)), notebook = Notebook()
+  tokens = compose(2, day)
+  scraps = scraps_in(tokens.map(token => token.word.first_bytes(2 + rng.below(6))).join(" "))
+  _ = notebook.teach(Lesson { scrap: scraps[1], word: tokens[1].word })
+  Sheet { day, tokens, scraps, notebook }
+}
+
+test "each morning opens just the letters so far, as they were filed, and the week is unchanged" {
+  set_time_limit(120s)
+  days_taken = each(0..5)
+  sheets = Day.all[..days_taken].map(day => draw_sheet(days_taken, day))
+  saved = `{"week":{"seed":2,"pace":"stride","sheets":` + json.encode(sheets) + "}}"
+  tab = open_week()
+  tab.store(:local, "career", saved)
+  expect letters_on_offer(tab) == sheets.map(sheet => Text(sheet.day.title))
+
+  for sheet in sheets {
+    entries = sheet.entries()
+    mistakes = misreadings(entries)
+    tab.click("Read {sheet.day.title}'s letter")
+    tab.click(css("tbody tr:first-child button"))
+    expect tab.texts(css(".typed")) == entries.map(text_of).filter(text => text != "")
+    expect tab.texts(css("tbody tr:has(button) > :first-child"))
+      == mistakes.map(it => it.token.word)
+    expect tab.texts(css(".stamp")) == [tally(entries).grade().stamp]
+    expect tab.texts(css(".total dd")) == [dollars(tally(entries).cents())]
+
+    tab.click("Back to the briefing")
+    expect tab.texts(css("h2"))[0].starts_with(Day.all[days_taken].title)
+    expect tab.stored(:local, "career") == saved
+  }
 }

@@ -98,3 +98,22 @@ test "every scrap that's suggested on the payslip's letters works, whatever was 
     expect_suggestions_work(shown, misreadings(sheet.entries()), notebook)
   }
 }
+
+test "every scrap that's suggested on a reopened letter works, whatever was taught since" {
+  set_time_limit(120s)
+  sheet = hasty_sheet(:monday)
+  saved = `{"week":{"seed":2,"pace":"stride","sheets":[` + json.encode(sheet) + "]}}"
+  tab = open_week()
+  tab.store(:local, "career", saved)
+
+  for seed in 0..10 {
+    notebook = draw_later_notebook(seed, sheet)
+    tab.store(:local, "notebook", json.encode(notebook))
+    tab.click("Read Monday's letter")
+    for place in [".misread .shortest", "td .suggestion"] {
+      expect_suggestions_work(tab.texts(css(place)), misreadings(sheet.entries()), notebook)
+    }
+
+    tab.click("Back to the briefing")
+  }
+}
