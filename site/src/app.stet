@@ -14,6 +14,7 @@ view Page() {
         :desk => <Desk/>
         :dictation(assignment) => <Dictation assignment={assignment}/>
         :finished(sheet) => <Finished sheet={sheet}/>
+        :reopened(sheet) => <Finished sheet={sheet} is_reopened/>
       }
     </main>
     <dialog.ConfirmDialog/>

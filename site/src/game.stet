@@ -11,7 +11,7 @@ import ./rules/timetable { Pace }
 // All that a dictation needs is fixed when it starts, so that another tab can't change it midway.
 pub data Assignment { seed: Int, day: Day, tokens: List<Token>, speed: Int, notebook: Notebook }
 
-pub type Screen = desk | dictation(Assignment) | finished(Sheet)
+pub type Screen = desk | dictation(Assignment) | finished(Sheet) | reopened(Sheet)
 
 pub var screen = Screen.desk
 
@@ -68,6 +68,18 @@ pub fn hand_in(pad: Str) {
   }
 
   go_to(:finished(sheet))
+}
+
+pub fn reopen(week: Week, day: Day) {
+  // It's the very sheet that was filed for that day, with the notebook that it was typed from.
+  claim before go_to(next) {
+    next is :reopened(sheet) and week.sheets.has(sheet) and sheet.day == day
+  }
+
+  claim never uses Storage
+
+  sheet = week.sheets.get(Int(day)) else return
+  go_to(:reopened(sheet))
 }
 
 // Lessons are only given between letters.

@@ -42,8 +42,24 @@ view Briefing(week: Week, day: Day) {
     <p class="hint">
       "Put a space after each scrap. Skip capitals and punctuation, and if you fall behind, skip words."
     </p>
+    if not week.sheets.is_empty() { <FiledLetters week={week}/> }
     <button class="primary large" autofocus on.click={game.take_letter(week, day)}>
       "Take the letter"
     </button>
   </section>
+}
+
+view FiledLetters(week: Week) {
+  <div class="filed">
+    <p class="hint">"Read again:"</p>
+    for sheet in week.sheets key sheet.day {
+      <button
+        class="small"
+        aria-label="Read {sheet.day.title}'s letter"
+        on.click={game.reopen(week, sheet.day)}
+      >
+        {sheet.day.title}
+      </button>
+    }
+  </div>
 }

@@ -78,7 +78,8 @@ test "each morning opens just the letters so far, as they were filed, and the we
     entries = sheet.entries()
     mistakes = misreadings(entries)
     tab.click("Read {sheet.day.title}'s letter")
-    tab.click(css("tbody tr:first-child button"))
+    tab.click(css("tbody tr:nth-child(1 of :has(button)) button"))
+    expect tab.texts(css("tbody button"))[0] == "Taught"
     expect tab.texts(css(".typed")) == entries.map(text_of).filter(text => text != "")
     expect tab.texts(css("tbody tr:has(button) > :first-child"))
       == mistakes.map(it => it.token.word)

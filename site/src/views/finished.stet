@@ -18,8 +18,9 @@ const keystroke_time = 35ms
 // She stops after a misreading, to give the player time to enjoy it.
 const comic_pause = 400ms
 
-pub view Finished(sheet: Sheet) {
-  var is_typing = true
+// A letter that's reopened was typed long ago, so it shows at once.
+pub view Finished(sheet: Sheet, is_reopened: Bool = false) {
+  var is_typing = not is_reopened
   var carriage = Carriage {}
 
   live entries = sheet.entries()
@@ -69,7 +70,7 @@ pub view Finished(sheet: Sheet) {
         <PadBeingRead entries={@entries} current={@carriage.entry} on.skip={finish()}/>
       } else {
         <Reaction day={sheet.day} entries={@entries}/>
-        <Wages day={sheet.day} total={tally(@entries)}/>
+        <Wages day={sheet.day} total={tally(@entries)} is_reopened={is_reopened}/>
         <Lessons/>
       }
     </div>
@@ -113,7 +114,7 @@ view Reaction(day: Day, entries: [Entry]) {
   </Stage>
 }
 
-view Wages(day: Day, total: Tally) {
+view Wages(day: Day, total: Tally, is_reopened: Bool) {
   <section class="sheet">
     <h2>"{day.title}'s wages"</h2>
     <dl>
@@ -132,7 +133,9 @@ view Wages(day: Day, total: Tally) {
       <div class="total"><dt>"Total"</dt><dd>{dollars(total.cents())}</dd></div>
     </dl>
     <button class="primary large" on.click={game.go_to(:desk)}>
-      if Day.all.get(Int(day) + 1) is some(next) {
+      if is_reopened {
+        "Back to the briefing"
+      } else if Day.all.get(Int(day) + 1) is some(next) {
         "On to {next.title}"
       } else {
         "Collect your pay"
