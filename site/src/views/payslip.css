@@ -1,6 +1,7 @@
 section { --row-background: var(--paper); }
 .total { display: flex; justify-content: space-between; font-size: 1.2rem; font-weight: bold; }
-.record { color: var(--faint-ink); }
+.record, .caution { color: var(--faint-ink); }
+.caution { text-align: center; }
 
 /* The tabs are those of a card index. */
 .copies :global([role=tablist]) { gap: 4px; margin: 0; padding: 0 10px; border: 0; box-shadow: none; }

@@ -60,6 +60,7 @@ pub view Payslip(week: Week) {
           }
         </p>
         <button class="primary large" on.click={game.leave_week(week)}>"Work another week"</button>
+        <p class="caution">"Another week clears these five letters."</p>
       </section>
     </div>
     <CarbonCopies sheets={week.sheets}/>

@@ -34,6 +34,7 @@ test "a whole week ends with a payslip, its letters and a record" {
   tab.click(role(:tab, "Wed"))
   expect tab.texts(css(".misread .typed")) == ["Constipation"]
 
+  expect tab.is_visible("Another week clears these five letters.")
   tab.click("Work another week")
   expect tab.texts(css(".best")) == ["Best week: $0.66"]
 }
