@@ -1,0 +1,1 @@
+// Tells the player what was saved and couldn't be read.
