@@ -1,5 +1,6 @@
 import test_tabs { BrowserTab, css, open_blank_tab, open_tab }
 import ../helpers { take_letter, teach }
+import ../rules/phrases { Day }
 
 with test_tabs
 
@@ -50,3 +51,97 @@ test "best weeks that are set aside are named, and don't take the week with them
 }
 
 test "a first visit says nothing" { expect notices(open_tab("/")) == [] }
+
+type Health = absent | sound | damaged
+
+fn saved_as(health: Health, absent: Str, sound: Str, damaged: Str) -> Text {
+  match health {
+    :absent => absent
+    :sound => sound
+    :damaged => damaged
+  }
+}
+
+test "whatever was saved is either there or named, and dismissing that loses nothing more" {
+  set_time_limit(120s)
+  (week, records, lessons) = (each(Health.all), each(Health.all), each(Health.all))
+  week_text = saved_as(week, "null", sound_week, bad_week)
+  records_text = saved_as(records, "[]", sound_records, `[{"pace":"stride"}]`)
+  career =
+    `{"last_pace":"` + each("stride", "gallop") + `",` + career_of(week_text, records_text)[1..]
+  notebook = saved_as(lessons, "\{}", `{"lessons":[{"scrap":"u","word":"you"}]}`, bad_notebook)
+  tab = open_with(career, notebook)
+
+  var expected = List<Text>()
+  if week == :damaged { expected.push(week_notice) }
+  if lessons == :damaged { expected.push(notebook_notice) }
+  if records == :damaged { expected.push(best_weeks_notice) }
+  expect notices(tab) == expected
+  tab.reload()
+  expect notices(tab) == expected
+
+  if not expected.is_empty() { tab.click("Dismiss") }
+  expect notices(tab) == []
+  tab.reload()
+  expect notices(tab) == []
+
+  expect tab.is_visible("Take the letter") == (week == :sound)
+  if week != :sound { tab.click("Start the week") }
+  expect tab.count(css(".lesson")) == if lessons == :sound { 1 } else { 0 }
+  tab.click("Resign")
+  tab.click("Walk out")
+  expect tab.count(css(".best")) == if records == :sound { 1 } else { 0 }
+}
+
+test "a save that's past reading names all that it could have held, and its text is kept" {
+  saved = each("", "7", "[]", `{"week":{"seed":2,"pa`)
+  tab = open_with(saved, saved)
+  expect notices(tab) == [week_notice, notebook_notice, best_weeks_notice]
+  tab.click("Dismiss")
+  expect tab.stored(:local, "career.unread") == saved
+  expect tab.stored(:local, "notebook.unread") == saved
+}
+
+test "each notice stops only for something saved in its own place" {
+  set_time_limit(120s)
+  tab = open_with("?", "?")
+  tab.click("Start the week")
+  expect notices(tab) == [notebook_notice, best_weeks_notice]
+  teach(tab, "z", "zebra")
+  for _ in Day.all {
+    expect notices(tab) == [best_weeks_notice]
+    take_letter(tab, "dear")
+    tab.click(css("button.large"))
+  }
+
+  expect notices(tab) == []
+  tab.click("Work another week")
+  expect notices(tab) == []
+}
+
+test "a save that goes bad during a letter is named once the letter is in" {
+  tab = open_with(career_of(sound_week, sound_records), none)
+  tab.click("Take the letter")
+  tab.store(:local, "career", career_of(sound_week, "7"))
+  expect notices(tab) == []
+  test_tabs.wait(80s)
+  expect notices(tab) == [best_weeks_notice]
+}
+
+test "a week that another tab begins stops the notice, and dismissing it late doesn't lose that" {
+  tab = open_with(career_of(bad_week, sound_records), none)
+  is_heard = each(true, false)
+  tab.store(:local, "career", career_of(sound_week, sound_records), is_heard: is_heard)
+  if not is_heard { tab.click("Dismiss") }
+  expect notices(tab) == []
+  tab.reload()
+  expect tab.is_visible("Monday: The sales pitch")
+}
+
+test "a notice stays dismissed for the visit when nothing can be saved" {
+  tab = open_with(career_of(bad_week, sound_records), bad_notebook)
+  tab.set_storage_full(true)
+  tab.click("Dismiss")
+  tab.click("Start the week")
+  expect notices(tab) == []
+}
