@@ -4,11 +4,13 @@ import ./game
 import ./views/desk { Desk }
 import ./views/dictation { Dictation }
 import ./views/finished { Finished }
+import ./views/set_aside { SetAside }
 import ./views/top_bar { TopBar }
 
 view Page() {
   <div id="top" class="office light">
     <TopBar/>
+    <SetAside/>
     <main>
       match game.screen {
         :desk => <Desk/>

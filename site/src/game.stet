@@ -15,8 +15,11 @@ pub type Screen = desk | dictation(Assignment) | finished(Sheet) | reopened(Shee
 
 pub var screen = Screen.desk
 
-live saved_notebook = storage.slot("notebook", Notebook())
-live saved_career = storage.slot("career", Career(), from_text: read_career)
+pub const notebook_key = "notebook"
+pub const career_key = "career"
+
+live saved_notebook = storage.slot(notebook_key, Notebook())
+live saved_career = storage.slot(career_key, Career(), from_text: read_career)
 
 pub live notebook = @saved_notebook.value
 pub live career = @saved_career.value

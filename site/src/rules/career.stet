@@ -88,14 +88,24 @@ pub Career is Json
 
 pub fn Career.new() -> Career { Career {} }
 
-data JustRecords { records: List<Payday> }
+data JustWeek { week: Week? = none }
+JustWeek is Json
+
+data JustRecords { records: List<Payday> = [] }
 JustRecords is Json
 
-// A week that can't be read is set aside, and doesn't take the best weeks with it.
+pub fn is_week_readable(saved: Str) -> Bool { json.try_decode<JustWeek>(saved) is not none }
+
+pub fn are_records_readable(saved: Str) -> Bool { json.try_decode<JustRecords>(saved) is not none }
+
+// If the week or the best weeks can't be read, they're set aside without the other.
 pub fn read_career(saved: Str) -> Career? {
   if json.try_decode<Career>(saved) is some(career) { return career }
-  kept = try json.try_decode<JustRecords>(saved)
-  Career { records: kept.records }
+  if not is_week_readable(saved) and not are_records_readable(saved) { return none }
+  Career {
+    week: json.try_decode<JustWeek>(saved)?.week,
+    records: json.try_decode<JustRecords>(saved)?.records else [],
+  }
 }
 
 pub fn Career.best_cents(self, pace: Pace) -> Int? {

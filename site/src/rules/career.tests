@@ -76,3 +76,20 @@ test "whatever is saved as the week or the pace, the records are read" (
     + "}"
   expect read_career(saved)?.records == records
 }
+
+test "the week and the records are each either read or reported, whatever is beside them" (
+  week: Week,
+  records: List<Payday>,
+) {
+  (is_week_sound, are_records_sound) = (each(true, false), each(true, false))
+  week_text = if is_week_sound { json.encode(week) } else { `{"seed":"two"}` }
+  records_text = if are_records_sound { json.encode(records) } else { "[7]" }
+  pace = each("stroll", "gallop")
+  saved = "\{\"week\":{week_text},\"last_pace\":\"{pace}\",\"records\":{records_text}}"
+
+  career = read_career(saved) else Career()
+  expect is_week_readable(saved) == is_week_sound
+  expect are_records_readable(saved) == are_records_sound
+  expect career.week == if is_week_sound { some(week) } else { none }
+  expect career.records == if are_records_sound { records } else { [] }
+}

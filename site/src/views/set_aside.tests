@@ -67,10 +67,8 @@ test "whatever was saved is either there or named, and dismissing that loses not
   (week, records, lessons) = (each(Health.all), each(Health.all), each(Health.all))
   week_text = saved_as(week, "null", sound_week, bad_week)
   records_text = saved_as(records, "[]", sound_records, `[{"pace":"stride"}]`)
-  career =
-    `{"last_pace":"` + each("stride", "gallop") + `",` + career_of(week_text, records_text)[1..]
   notebook = saved_as(lessons, "\{}", `{"lessons":[{"scrap":"u","word":"you"}]}`, bad_notebook)
-  tab = open_with(career, notebook)
+  tab = open_with(career_of(week_text, records_text), notebook)
 
   var expected = List<Text>()
   if week == :damaged { expected.push(week_notice) }
@@ -94,12 +92,33 @@ test "whatever was saved is either there or named, and dismissing that loses not
 }
 
 test "a save that's past reading names all that it could have held, and its text is kept" {
+  set_time_limit(120s)
   saved = each("", "7", "[]", `{"week":{"seed":2,"pa`)
   tab = open_with(saved, saved)
   expect notices(tab) == [week_notice, notebook_notice, best_weeks_notice]
   tab.click("Dismiss")
+  tab.click("Start the week")
+  teach(tab, "z", "zebra")
   expect tab.stored(:local, "career.unread") == saved
   expect tab.stored(:local, "notebook.unread") == saved
+}
+
+test "a dismissal doesn't silence a later loss, even one with the same text" {
+  saved = career_of(bad_week, sound_records)
+  tab = open_with(saved, none)
+  tab.click("Dismiss")
+  tab.click("Start the week")
+  tab.close()
+  expect notices(open_with(saved, none)) == [week_notice]
+}
+
+test "the notice is in sight in a short window" {
+  tab = open_blank_tab()
+  tab.resize(320, 400)
+  tab.store(:local, "career", career_of(sound_week, "7"))
+  tab.visit("/")
+  expect tab.bounding_box(css(".set-aside")).y >= 0.0
+  expect not tab.overflows_horizontally(css("html"))
 }
 
 test "each notice stops only for something saved in its own place" {
@@ -141,7 +160,7 @@ test "a week that another tab begins stops the notice, and dismissing it late do
 test "a notice stays dismissed for the visit when nothing can be saved" {
   tab = open_with(career_of(bad_week, sound_records), bad_notebook)
   tab.set_storage_full(true)
-  tab.click("Dismiss")
-  tab.click("Start the week")
-  expect notices(tab) == []
+  (dismiss, start) = (css(".set-aside button"), css("button.large"))
+  for step in each([dismiss, start], [start, dismiss]) { tab.click(step) }
+  expect notices(tab) == [] and tab.is_visible("Monday: The sales pitch")
 }
