@@ -1,5 +1,11 @@
-import test_tabs { BrowserTab, css, open_tab, role, wait }
+import json
+import test_tabs { BoundingBox, BrowserTab, css, open_tab, role, wait }
 import ../helpers { monday, open_week, take_letter }
+import ../rules/career { Sheet }
+import ../rules/letter { compose }
+import ../rules/notebook { Notebook }
+import ../rules/phrases { Day }
+import ../rules/timetable { Pace }
 
 with test_tabs
 
@@ -203,4 +209,47 @@ test "his words and the pad are in sight together, in a window of any shape" {
   tab.press("enter")
   tab.press("d")
   expect_speech_and_pad_in_sight(tab, height)
+}
+
+// Takes Friday's letter, when he's at his fastest, and looks at each frame until he has finished.
+fn expect_words_stay_in_sight(seed: Int, pace: Pace, width: Int, height: Int) {
+  sheets = Day.all[..4].map(day => Sheet { day, tokens: [], scraps: [], notebook: Notebook() })
+  tab = open_week()
+  week = json.fill(`{"week":{"seed":?,"pace":?,"sheets":?}}`, seed, pace, sheets)
+  tab.store(:local, "career", week)
+  tab.resize(width, height)
+  tab.set_frame_rate(4)
+  tab.click("Take the letter")
+  wait(2500ms)
+
+  window = BoundingBox { x: 0.0, y: 0.0, width: F64(width), height: F64(height) }
+  timetable = Timetable(compose(seed, :friday), pace.speed(:friday))
+  var now = 2500
+  while not timetable.has_finished_speaking(now) {
+    (speech, pad) = (tab.bounding_box(css(".speech")), tab.bounding_box("Your pad"))
+    expect is_inside(speech, window) and not speech.overlaps(pad)
+
+    // A phone on its side has room for only some of the pad.
+    expect is_inside(if height < 600 { BoundingBox { ..pad, height: 20.0 } } else { pad }, window)
+
+    // The page's clock starts a frame or so after the click.
+    words = tab.bounding_boxes(css(".word"))
+    expect words.size >= timetable.spoken(now - 500) - timetable.gone(now)
+    expect words.filter(word => not is_inside(word, speech)) == []
+    wait(250ms)
+    now += 250
+  }
+}
+
+// Layout is in fractions of a pixel, and a word's box has up to 4 that are blank on each side.
+fn is_inside(inner: BoundingBox, outer: BoundingBox) -> Bool {
+  inner.x > outer.x - 4.0
+    and inner.y > outer.y - 1.0
+    and inner.x + inner.width < outer.x + outer.width + 4.0
+    and inner.y + inner.height < outer.y + outer.height + 1.0
+}
+
+test "each word stays in the bubble for its seven seconds on the narrowest phone" {
+  set_time_limit(120s)
+  expect_words_stay_in_sight(2, :stampede, 320, 700)
 }
