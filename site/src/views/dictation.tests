@@ -222,15 +222,17 @@ fn expect_words_stay_in_sight(seed: Int, pace: Pace, width: Int, height: Int) {
   tab.click("Take the letter")
   wait(2500ms)
 
+  // A short window scrolls to the pad once the player writes, and has room for only some of it.
+  is_short = height < 600
+  if is_short { tab.press("d") }
+
   window = BoundingBox { x: 0.0, y: 0.0, width: F64(width), height: F64(height) }
   timetable = Timetable(compose(seed, :friday), pace.speed(:friday))
   var now = 2500
   while not timetable.has_finished_speaking(now) {
     (speech, pad) = (tab.bounding_box(css(".speech")), tab.bounding_box("Your pad"))
     expect is_inside(speech, window) and not speech.overlaps(pad)
-
-    // A phone on its side has room for only some of the pad.
-    expect is_inside(if height < 600 { BoundingBox { ..pad, height: 20.0 } } else { pad }, window)
+    expect is_inside(if is_short { BoundingBox { ..pad, height: 20.0 } } else { pad }, window)
 
     // The page's clock starts a frame or so after the click.
     words = tab.bounding_boxes(css(".word"))
@@ -252,4 +254,17 @@ fn is_inside(inner: BoundingBox, outer: BoundingBox) -> Bool {
 test "each word stays in the bubble for its seven seconds on the narrowest phone" {
   set_time_limit(120s)
   expect_words_stay_in_sight(2, :stampede, 320, 700)
+}
+
+// Week 4's Friday has 74 characters in the air at once, the most of the first 3,000 weeks. 701 is
+// the narrowest window with large type, and 240 stands in for a phone with a much wider font.
+test "each word stays in the bubble for its seven seconds in a window of any shape" {
+  set_time_limit(120s)
+  (width, height) = each((240, 700), (320, 400), (401, 700), (701, 700), (740, 340), (1100, 800))
+  expect_words_stay_in_sight(4, :stampede, width, height)
+}
+
+test "each word stays in the bubble for its seven seconds at the slower paces too" {
+  set_time_limit(120s)
+  expect_words_stay_in_sight(4, each(Pace.stroll, Pace.stride), 320, 700)
 }
