@@ -1,5 +1,5 @@
 // Keeps track of what was saved and couldn't be read, so that the player can be told.
-import json
+import json { Json }
 import storage
 import ./game { career_key, notebook_key }
 import ./rules/career { are_records_readable, is_week_readable }
@@ -18,13 +18,16 @@ live notebook_text = storage.slot(notebook_key, "\{}", from_text: as_written)
 live texts = [@career_text.value, @notebook_text.value]
 
 // The texts that the player has heard enough about.
-live dismissed = storage.slot("dismissed", List<Text>())
+data Dismissed { texts: List<Text> = [] }
+Dismissed is Json
+
+live dismissed = storage.slot("dismissed", Dismissed {})
 
 fn as_written(saved: Str) -> Text? { Text(saved) }
 
 live unreadable = Loss.all.filter(loss => {
   saved = if loss == :notebook { @notebook_text.value } else { @career_text.value }
-  not is_readable(loss, saved) and not @dismissed.value.has(saved)
+  not is_readable(loss, saved) and not @dismissed.value.texts.has(saved)
 })
 
 fn is_readable(loss: Loss, saved: Str) -> Bool {
@@ -58,10 +61,10 @@ task drop_old_dismissals {
   restart on @texts
 
   current = copy @texts
-  @dismissed.change(it => it.retain(text => current.has(text)))
+  @dismissed.change(it => it.texts.retain(text => current.has(text)))
 }
 
 pub fn dismiss() {
-  @dismissed.set(@texts)
+  @dismissed.set(Dismissed { texts: @texts })
   @set_aside = []
 }
