@@ -95,7 +95,7 @@ view PadBeingRead(entries: [Entry], current: Int, on.skip) {
   </section>
 }
 
-table mood_for(grade: Grade) -> Mood {
+pub table mood_for(grade: Grade) -> Mood {
   :framed or :signed => :pleased
   :sent_anyway       => :waiting
   :retype or :burn   => :furious

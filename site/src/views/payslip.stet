@@ -7,6 +7,7 @@ import ../rules/career { Sheet, Week }
 import ../rules/phrases { Day }
 import ../rules/tally { dollars, tally }
 import ../scene/stage { Stage }
+import ./finished { mood_for }
 import ./typed_letter { TypedLetter }
 
 data Shift { day: Text, right: Text, stamp: Text, pay: Text }
@@ -25,6 +26,7 @@ fn shift_for(sheet: Sheet) -> Shift {
 pub view Payslip(week: Week) {
   live cents = week.daily_cents().sum()
   live best = game.career.best_cents(week.pace) else @cents
+  live grade = tally(week.sheets.flat_map(sheet => sheet.entries())).grade()
   live columns = [
     data_table.column("day", "Day", sortable: false),
     data_table.column("right", "Right", sortable: false),
@@ -35,11 +37,7 @@ pub view Payslip(week: Week) {
 
   <div class="spread">
     <div class="column">
-      <Stage
-        mood={if @cents > 0 { :pleased } else { :furious }}
-        activity={:reading}
-        calendar="Saturday"
-      >
+      <Stage mood={mood_for(@grade)} activity={:reading} calendar="Saturday">
         <p>
           if @cents > 0 {
             "{dollars(@cents)}! Don't spend it all at once."

@@ -1,8 +1,9 @@
 import json
 import test_tabs { BrowserTab, css, role }
 import ../helpers { open_week, take_letter, teach, untidy_pad }
-import ../rules/letter { tokens_of }
+import ../rules/letter { compose, tokens_of }
 import ../rules/notebook { Notebook }
+import ../rules/scrap { scraps_in }
 
 with test_tabs
 
@@ -162,4 +163,45 @@ test "a saved week that can't be read is set aside, and the best weeks are kept"
   tab.reload()
   expect tab.texts(css(".best")) == ["Best week: $5.12"]
   expect tab.stored(:local, "career.replaced") == saved
+}
+
+fn his_look(tab: BrowserTab) -> Text {
+  tab.name_of(css(".stage svg")).cut('.').0.replace("Mr Bellows ", "")
+}
+
+test "he's furious at one letter in full and four blank pads, and beams at five in full" {
+  set_time_limit(120s)
+  (days_in_full, look) = each((1, "is red in the face"), (5, "beams"))
+  tab = open_week()
+  for day in Day.all {
+    in_full = compose(2, day).map(token => Text(token.word)).join(" ")
+    take_letter(tab, if Int(day) < days_in_full { in_full } else { " " })
+    tab.click(css("button.large"))
+  }
+
+  if days_in_full == 1 { expect tab.texts(css(".total")) == ["Total $0.58"] }
+  expect his_look(tab) == look
+}
+
+test "his look at a payslip goes by the week's words, and not by the average of its letters" {
+  set_time_limit(120s)
+  (right, extra, look) = each(
+    (81, 0, "beams"),
+    (80, 0, "stands by"),
+    (56, 0, "stands by"),
+    (55, 0, "is red in the face"),
+    (96, 70, "is red in the face"),
+  )
+
+  // Monday has 96 of the week's 100 words. The other four days each have one, which is right.
+  sheets = Day.all.map(day => {
+    (said, written) = if day == :monday { (96, right + extra) } else { (1, 1) }
+    tokens = tokens_of("the ".repeat(said))
+    Sheet { day, tokens, scraps: scraps_in("t ".repeat(written)), notebook: Notebook() }
+  })
+
+  tab = open_week()
+  saved = `{"week":{"seed":2,"pace":"stride","sheets":` + json.encode(sheets) + "}}"
+  tab.store(:local, "career", saved)
+  expect his_look(tab) == look
 }
