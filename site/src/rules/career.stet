@@ -1,8 +1,10 @@
 // The working week, and all else that's kept between visits except for the notebook.
 import json { Json }
-import ./letter { Token, compose }
-import ./marking { Entry, mark }
+import ./ledger { Ledger, is_dropped, is_entered }
+import ./letter { Token, cast_for, compose }
+import ./marking { Entry, mark, pairs_for }
 import ./notebook { Notebook }
+import ./pairing { Pair }
 import ./phrases { Day }
 import ./scrap { Scrap }
 import ./tally { pay_for, tally }
@@ -23,6 +25,8 @@ pub fn Sheet.entries(self) -> List<Entry> {
 
   mark(@tokens, @scraps, @notebook)
 }
+
+fn Sheet.pairs(self) -> List<Pair> { pairs_for(@tokens, @scraps, @notebook) }
 
 fn Sheet.cents(self) -> Int {
   claim result == pay_for(mark(@tokens, @scraps, @notebook))
@@ -65,11 +69,13 @@ fn Week.file(edit self, sheet: Sheet) -> Bool {
 pub data Payday { pace: Pace, cents: Int }
 pub Payday is Json
 
-// `records` has the best week at each pace.
+// `records` has the best week at each pace. The ledger is saved with the week, so that a letter is
+// filed and entered in one step.
 pub type Career {
   pub readonly week: Week? = none,
   pub readonly last_pace: Pace = :stride,
   records: List<Payday> = [],
+  pub readonly ledger: Ledger = Ledger(),
 }
   // A best week is never lost and never goes down, whatever methods are added.
   claim every method {
@@ -83,6 +89,7 @@ pub type Career {
       @week is some(now) and now.seed == was.seed and was.sheets.is_prefix_of(now.sheets)
     }
   }
+  claim every method except [file, leave_week] { @ledger == old @ledger }
 
 pub Career is Json
 
@@ -94,18 +101,37 @@ JustWeek is Json
 data JustRecords { records: List<Payday> = [] }
 JustRecords is Json
 
+data JustLedger { ledger: Ledger }
+JustLedger is Json
+
+data JustPace { last_pace: Pace }
+JustPace is Json
+
 pub fn is_week_readable(saved: Str) -> Bool { json.try_decode<JustWeek>(saved) is not none }
 
 pub fn are_records_readable(saved: Str) -> Bool { json.try_decode<JustRecords>(saved) is not none }
 
-// If the week or the best weeks can't be read, they're set aside without the other.
+// If the week, the best weeks or the ledger can't be read, it's set aside without the others.
 pub fn read_career(saved: Str) -> Career? {
-  if json.try_decode<Career>(saved) is some(career) { return career }
-  if not is_week_readable(saved) and not are_records_readable(saved) { return none }
-  Career {
-    week: json.try_decode<JustWeek>(saved)?.week,
-    records: json.try_decode<JustRecords>(saved)?.records else [],
+  ledger = json.try_decode<JustLedger>(saved)?.ledger
+  if ledger is none and not is_week_readable(saved) and not are_records_readable(saved) {
+    return none
   }
+
+  career = json.try_decode<Career>(saved) else Career {
+    week: json.try_decode<JustWeek>(saved)?.week,
+    last_pace: json.try_decode<JustPace>(saved)?.last_pace else :stride,
+    records: json.try_decode<JustRecords>(saved)?.records else [],
+    ledger: Ledger(),
+  }
+
+  Career { ..career, ledger: ledger else ledger_of(career.week?.sheets else []) }
+}
+
+fn ledger_of(sheets: [Sheet]) -> Ledger {
+  var ledger = Ledger()
+  for sheet in sheets { ledger.enter(sheet.pairs()) }
+  ledger
 }
 
 pub fn Career.best_cents(self, pace: Pace) -> Int? {
@@ -132,12 +158,23 @@ pub fn Career.start_week(edit self, seed: Int, pace: Pace) -> Bool {
 // has added to it since, or has begun another.
 pub fn Career.leave_week(edit self, seen: Week) -> Bool {
   claim result == (@week is none)
-  claim identical(self, Career { ..old self, week: @week })
+  claim identical(self, Career { ..old self, week: @week, ledger: @ledger })
 
   // No letter is thrown away that the player hadn't seen.
   claim if old @week == seen { @week is none } else { @week == old @week }
 
-  if @week == seen { @week = none }
+  // The week's goods and client drop out of the ledger, and nothing else does.
+  claim if old @week == seen {
+    is_dropped(old @ledger, cast_for(seen.seed).passing_words(), @ledger)
+  } else {
+    @ledger == old @ledger
+  }
+
+  if @week == seen {
+    @week = none
+    @ledger.drop(cast_for(seen.seed).passing_words())
+  }
+
   @week is none
 }
 
@@ -151,6 +188,10 @@ pub fn Career.file(edit self, seed: Int, sheet: Sheet) -> Bool {
       and now.seed == was.seed
       and now.pace == was.pace
       and now.sheets == was.sheets + [sheet]
+  }
+
+  claim if result {
+    is_entered(old @ledger, pairs_for(sheet.tokens, sheet.scraps, sheet.notebook), @ledger)
   }
 
   // Only a whole week sets a record, which is its five letters' pay, and only at its own pace.
@@ -170,6 +211,7 @@ pub fn Career.file(edit self, seed: Int, sheet: Sheet) -> Bool {
   }
 
   @week = week
+  @ledger.enter(sheet.pairs())
   true
 }
 

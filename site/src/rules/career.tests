@@ -93,3 +93,51 @@ test "the week and the records are each either read or reported, whatever is bes
   expect career.week == if is_week_sound { some(week) } else { none }
   expect career.records == if are_records_sound { records } else { [] }
 }
+
+fn words_in(ledger: Ledger) -> List<Text> { ledger.jottings().map(jotting => Text(jotting.word)) }
+
+test "a letter is entered in the ledger once, and only if it's filed" {
+  var career = Career()
+  expect career.start_week(1, :stride)
+  expect not career.file(2, sheet_of(:monday, "te"))
+  expect career.file(1, sheet_of(:monday, "t"))
+  expect not career.file(1, sheet_of(:monday, "th"))
+  expect career.ledger.jottings().map(jotting => Text(jotting.scrap)) == ["t"]
+}
+
+test "leaving any week drops its goods and its client's two words, and no others" (seed: Int) {
+  cast = cast_for(seed)
+  said = "Dear {cast.client} our {cast.staff} has your {cast.goods}"
+  var career = Career()
+  expect career.start_week(seed, :stride)
+  sheet = Sheet { ..sheet_of(:monday, said), tokens: tokens_of(said) }
+  expect career.file(seed, sheet)
+  expect not career.leave_week(Week(seed, :stride))
+  expect words_in(career.ledger).size == 8
+
+  expect career.leave_week(career.week else panic("no week"))
+  expect words_in(career.ledger) == ["dear", "our", cast.staff, "has", "your"]
+}
+
+test "a ledger that's missing or damaged starts from the week, and takes nothing with it" {
+  var career = Career()
+  work_week(edit career, :stride, "the")
+  work_week(edit career, :stroll, "t")
+  sound = `,"ledger":` + json.encode(career.ledger)
+  other = each("", `,"ledger":7`, `,"ledger":null`, `,"ledger":{}`, `,"ledger":{"letters":[7]}`)
+  read = read_career(json.encode(career).replace(sound, other)) else panic("it wasn't read")
+  expect Career { ..read, ledger: career.ledger } == career
+  expect read.ledger.letters == career.ledger.letters[5..]
+}
+
+test "a ledger is read, whatever is beside it" (ledger: Ledger) {
+  (week, records) = (each("null", "7"), each("[]", "7"))
+  saved = "\{\"week\":{week},\"records\":{records},\"ledger\":{json.encode(ledger)}}"
+  expect read_career(saved)?.ledger == ledger
+}
+
+test "starting a ledger from a saved week doesn't wait for a search for suggestions" {
+  sheet = Sheet { ..sheet_of(:monday, "cbca"), tokens: tokens_of("a".repeat(499)) }
+  saved = `{"week":{"seed":1,"pace":"stride","sheets":[` + json.encode(sheet) + "]}}"
+  expect read_career(saved)?.ledger.jottings().size == 1
+}

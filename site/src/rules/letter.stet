@@ -50,6 +50,11 @@ pub fn split_punctuation(piece: Str) -> (Str, Str) {
 // Who and what a week's letters are about.
 pub data Cast { goods: Text, client: Text, staff: Text }
 
+// The words that are no use once the week is over.
+pub fn Cast.passing_words(self) -> List<Text> {
+  "{@goods} {@client}".lower_ascii().words().list().map(word => Text(word))
+}
+
 pub fn cast_for(seed: Int) -> Cast {
   var rng = random.new(seed)
   Cast {

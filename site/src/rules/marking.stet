@@ -49,6 +49,12 @@ pub fn mark(tokens: [Token], scraps: [Scrap], notebook: Notebook) -> List<Entry>
   claim result.filter_map(entry => entry.scrap()) == scraps
   claim every entry in result { is_honest(entry, notebook) }
 
+  // The ledger has each scrap with the word that it has here.
+  claim pairs_for(tokens, scraps, notebook).size == result.size
+  claim every at, pair in pairs_for(tokens, scraps, notebook) {
+    result[at].token() == pair.token() and result[at].scrap() == pair.scrap()
+  }
+
   // No other way to pair the scraps with the words is a closer match.
   claim every other: List<Pair> {
     if is_pairing(other, tokens, scraps) {
@@ -98,6 +104,11 @@ pub fn mark(tokens: [Token], scraps: [Scrap], notebook: Notebook) -> List<Entry>
   proof full_points_leave_no_fault(entries, notebook)
 
   entries
+}
+
+// The pairing that `mark` goes by, without its search for suggestions, which can be slow.
+pub fn pairs_for(tokens: [Token], scraps: [Scrap], notebook: Notebook) -> List<Pair> {
+  pair_up(tokens, scraps, scores_for(tokens, scraps, notebook))
 }
 
 // The extra point gives the player the benefit of the doubt when a scrap could be for two words.
