@@ -2,15 +2,19 @@
 import json { Json }
 import storage
 import ./game { career_key, notebook_key }
-import ./rules/career { are_records_readable, is_week_readable }
+import ./rules/career { are_records_readable, is_ledger_readable, is_week_readable }
 import ./rules/notebook { Notebook }
 import ./rules/timetable { Pace }
 
-pub type Loss = week | notebook | best_weeks
+pub type Loss = week | notebook | best_weeks | ledger
 
 // Each is listed until it's dismissed or replaced, even if saving something else clears its text
 // away, as a new week does to the best weeks' text.
 pub var set_aside: List<Loss> = []
+
+// A ledger that goes bad during a dictation is replaced as that letter is filed, before the notice
+// has been shown. So that notice stays until it's dismissed.
+var was_ledger_lost_unseen = false
 
 // These two only read what the game's own slots save. With nothing saved, nothing is unreadable.
 live career_text = storage.slot(career_key, "\{}", from_text: as_written)
@@ -35,6 +39,7 @@ fn is_readable(loss: Loss, saved: Str) -> Bool {
     :week => is_week_readable(saved)
     :notebook => json.try_decode<Notebook>(saved) is not none
     :best_weeks => are_records_readable(saved)
+    :ledger => is_ledger_readable(saved)
   }
 }
 
@@ -42,10 +47,19 @@ live unreplaced = Loss.all.filter(loss => match loss {
   :week => game.career.week is none
   :notebook => game.notebook.lessons.is_empty()
   :best_weeks => Pace.all.all(pace => game.career.best_cents(pace) is none)
+  :ledger => {
+    @was_ledger_lost_unseen
+      or game.career.ledger.letters.is_empty()
+      or not is_ledger_readable(@career_text.value)
+  }
 })
 
 task add_new_losses {
   restart on @unreadable
+
+  if game.screen is :dictation(_) and @unreadable.has(:ledger) and not @set_aside.has(:ledger) {
+    @was_ledger_lost_unseen = true
+  }
 
   @set_aside = Loss.all.filter(loss => @set_aside.has(loss) or @unreadable.has(loss))
 }
@@ -67,4 +81,5 @@ task drop_old_dismissals {
 pub fn dismiss() {
   @dismissed.set(Dismissed { texts: @texts })
   @set_aside = []
+  @was_ledger_lost_unseen = false
 }

@@ -104,12 +104,18 @@ JustRecords is Json
 data JustLedger { ledger: Ledger }
 JustLedger is Json
 
+// A save from before night school has no ledger, and nothing is wrong with it.
+data LedgerIfAny { ledger: Ledger = Ledger() }
+LedgerIfAny is Json
+
 data JustPace { last_pace: Pace }
 JustPace is Json
 
 pub fn is_week_readable(saved: Str) -> Bool { json.try_decode<JustWeek>(saved) is not none }
 
 pub fn are_records_readable(saved: Str) -> Bool { json.try_decode<JustRecords>(saved) is not none }
+
+pub fn is_ledger_readable(saved: Str) -> Bool { json.try_decode<LedgerIfAny>(saved) is not none }
 
 // If the week, the best weeks or the ledger can't be read, it's set aside without the others.
 pub fn read_career(saved: Str) -> Career? {

@@ -125,7 +125,9 @@ test "a ledger that's missing or damaged starts from the week, and takes nothing
   work_week(edit career, :stroll, "t")
   sound = `,"ledger":` + json.encode(career.ledger)
   other = each("", `,"ledger":7`, `,"ledger":null`, `,"ledger":{}`, `,"ledger":{"letters":[7]}`)
-  read = read_career(json.encode(career).replace(sound, other)) else panic("it wasn't read")
+  saved = json.encode(career).replace(sound, other)
+  expect is_ledger_readable(saved) == other.is_empty()
+  read = read_career(saved) else panic("it wasn't read")
   expect Career { ..read, ledger: career.ledger } == career
   expect read.ledger.letters == career.ledger.letters[5..]
 }

@@ -6,6 +6,7 @@ table notice_of(loss: Loss) -> Str {
   :week       => "Your saved week couldn't be read, so it was set aside."
   :notebook   => "Miss Pym's notebook couldn't be read, so it was set aside."
   :best_weeks => "Your best weeks couldn't be read, so they were set aside."
+  :ledger     => "Your night school ledger couldn't be read, so it was set aside."
 }
 
 pub view SetAside() {

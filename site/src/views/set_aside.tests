@@ -7,6 +7,7 @@ with test_tabs
 const week_notice = "Your saved week couldn't be read, so it was set aside."
 const notebook_notice = "Miss Pym's notebook couldn't be read, so it was set aside."
 const best_weeks_notice = "Your best weeks couldn't be read, so they were set aside."
+const ledger_notice = "Your night school ledger couldn't be read, so it was set aside."
 
 const sound_week = `{"seed":2,"pace":"stride","sheets":[]}`
 const bad_week = `{"seed":2,"pace":"gallop","sheets":[]}`
@@ -95,7 +96,7 @@ test "a save that's past reading names all that it could have held, and its text
   set_time_limit(120s)
   saved = each("", "7", "[]", `{"week":{"seed":2,"pa`)
   tab = open_with(saved, saved)
-  expect notices(tab) == [week_notice, notebook_notice, best_weeks_notice]
+  expect notices(tab) == [week_notice, notebook_notice, best_weeks_notice, ledger_notice]
   tab.click("Dismiss")
   tab.click("Start the week")
   teach(tab, "z", "zebra")
@@ -125,10 +126,11 @@ test "each notice stops only for something saved in its own place" {
   set_time_limit(120s)
   tab = open_with("?", "?")
   tab.click("Start the week")
-  expect notices(tab) == [notebook_notice, best_weeks_notice]
+  expect notices(tab) == [notebook_notice, best_weeks_notice, ledger_notice]
   teach(tab, "z", "zebra")
-  for _ in Day.all {
-    expect notices(tab) == [best_weeks_notice]
+  expect notices(tab) == [best_weeks_notice, ledger_notice]
+  for day in Day.all {
+    if day != :monday { expect notices(tab) == [best_weeks_notice] }
     take_letter(tab, "dear")
     tab.click(css("button.large"))
   }
@@ -163,4 +165,30 @@ test "a notice stays dismissed for the visit when nothing can be saved" {
   (dismiss, start) = (css(".set-aside button"), css("button.large"))
   for step in each([dismiss, start], [start, dismiss]) { tab.click(step) }
   expect notices(tab) == [] and tab.is_visible("Monday: The sales pitch")
+}
+
+fn with_ledger(week: Str, records: Str, ledger: Str) -> Text {
+  "\{\"week\":{week},\"records\":{records},\"ledger\":{ledger}}"
+}
+
+test "a ledger that's set aside is named until a letter is filed, and its text is kept" {
+  saved = with_ledger(sound_week, sound_records, `{"letters":[[{"word":"you"}]]}`)
+  tab = open_with(saved, none)
+  tab.reload()
+  expect notices(tab) == [ledger_notice] and tab.is_visible("Monday: The sales pitch")
+  take_letter(tab, "dear")
+  expect notices(tab) == [] and tab.stored(:local, "career.replaced") == saved
+  tab.reload()
+  expect notices(tab) == []
+}
+
+test "a ledger that goes bad during a letter is named, though filing that letter replaces it" {
+  tab = open_with(career_of(sound_week, sound_records), none)
+  tab.click("Take the letter")
+  tab.store(:local, "career", with_ledger(sound_week, sound_records, "7"))
+  expect notices(tab) == []
+  test_tabs.wait(80s)
+  expect notices(tab) == [ledger_notice]
+  tab.click("Dismiss")
+  expect notices(tab) == []
 }
