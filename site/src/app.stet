@@ -4,6 +4,7 @@ import ./game
 import ./views/desk { Desk }
 import ./views/dictation { Dictation }
 import ./views/finished { Finished }
+import ./views/night_school { NightSchool }
 import ./views/set_aside { SetAside }
 import ./views/top_bar { TopBar }
 
@@ -17,6 +18,7 @@ view Page() {
         :dictation(assignment) => <Dictation assignment={assignment}/>
         :finished(sheet) => <Finished sheet={sheet}/>
         :reopened(sheet) => <Finished sheet={sheet} is_reopened/>
+        :night_school => <NightSchool/>
       }
     </main>
     <dialog.ConfirmDialog/>

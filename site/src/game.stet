@@ -11,7 +11,7 @@ import ./rules/timetable { Pace }
 // All that a dictation needs is fixed when it starts, so that another tab can't change it midway.
 pub data Assignment { seed: Int, day: Day, tokens: List<Token>, speed: Int, notebook: Notebook }
 
-pub type Screen = desk | dictation(Assignment) | finished(Sheet) | reopened(Sheet)
+pub type Screen = desk | dictation(Assignment) | finished(Sheet) | reopened(Sheet) | night_school
 
 pub var screen = Screen.desk
 
@@ -83,6 +83,12 @@ pub fn reopen(week: Week, day: Day) {
 
   sheet = week.sheets.get(Int(day)) else return
   go_to(:reopened(sheet))
+}
+
+pub fn go_to_night_school() {
+  claim before go_to(_) { @screen is :desk }
+
+  if @screen is :desk { go_to(:night_school) }
 }
 
 // Lessons are only given between letters.

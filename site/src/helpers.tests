@@ -1,4 +1,8 @@
-import test_tabs { BrowserTab, open_blank_tab, wait }
+import json
+import test_tabs { BrowserTab, css, open_blank_tab, wait }
+import ./rules/letter { compose }
+import ./rules/phrases { Day }
+import ./rules/scrap { scraps_in }
 
 // Monday's letter in the week that `open_week` begins. It has 29 words and 204 characters, so at 60
 // words a minute he speaks from 2 s to 42.8 s, and the pad is taken at 49.8 s.
@@ -34,4 +38,41 @@ pub fn teach(tab: BrowserTab, scrap: Str, word: Str) {
   tab.type("Scrap", scrap)
   tab.type("Means", word)
   tab.press_in("Means", "enter")
+}
+
+// Pads for that week's Monday and Tuesday, which pay $0.48 and $0.62.
+pub const vowelless_pads: List<Text> = [
+  """
+    dr cptn babcock i understand t your dept requires trmb every cust receives t personal attention
+    of or foreman please return t coupon with a modest deposit yours faithfully
+    """,
+  """
+    dr cptn babcock i regret t your shipment of trmb has been mislaid t fault lies entirely with t
+    railway w expect delivery before t end of t season with warm regards
+    """,
+]
+
+// That week with a letter for each pad, as it was saved before there was a night school.
+pub fn old_week(pads: [Text]) -> Text {
+  sheets = List.filled_by(pads.size, at => {
+    day = Day.all[at]
+    (tokens, scraps) = (json.encode(compose(2, day)), json.encode(scraps_in(pads[at])))
+    `{"day":"`
+      + "{day.name}\",\"tokens\":{tokens},\"scraps\":{scraps}"
+      + `,"notebook":{"lessons":[]}}`
+  })
+
+  `{"seed":2,"pace":"stride","sheets":[` + sheets.join(",") + "]}"
+}
+
+// Opens night school on a week that has those letters.
+pub fn open_school(pads: [Text] = vowelless_pads) -> BrowserTab {
+  tab = open_week()
+  tab.store(:local, "career", "\{\"week\":{old_week(pads)}}")
+  tab.click("Night school")
+  tab
+}
+
+pub fn slip_rows(tab: BrowserTab) -> List<Text> {
+  tab.texts(css(".slips tbody tr:has(button)")).map(row => row.replace(" Teach it", ""))
 }

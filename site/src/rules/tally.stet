@@ -1,5 +1,7 @@
 // What a marked page is worth.
+import ./letter { Token }
 import ./marking { Entry }
+import ./scrap { Scrap, Word }
 
 pub const cents_per_word = 2
 pub const cents_per_letter_saved = 1
@@ -48,6 +50,16 @@ pub fn Tally.bonus(self) -> Int {
 }
 
 pub fn Tally.cents(self) -> Int { @wage() + @bonus() }
+
+// What one word pays when she gets it right.
+pub fn cents_if_right(word: Word, scrap: Scrap) -> Int {
+  claim result >= 2
+  claim every token: Token {
+    if token.word == word { result == pay_for_entry(:right(token, scrap)) }
+  }
+
+  cents_per_word + max(0, word.size - scrap.size) * cents_per_letter_saved
+}
 
 pub fn dollars(cents: Int) -> Text {
   claim if cents >= 0 { result == "${cents / 100}.{cents / 10 % 10}{cents % 10}" }

@@ -52,7 +52,7 @@ fn correction(at: Int, misreading: Misreading) -> Correction {
   }
 }
 
-view TeachButton(lesson: Lesson) {
+pub view TeachButton(lesson: Lesson) {
   fn teach() {
     refusal = game.teach(lesson) else return
     toasts.show(explain(refusal, lesson.scrap), kind: :warning)

@@ -16,6 +16,11 @@ pub view TopBar() {
       <WeekSoFar week={week} today={today}/>
       <button class="ghost" on.click={await resign(week)}>"Resign"</button>
     }
+    if game.screen is :desk {
+      <button id="night-school" class="ghost" on.click={game.go_to_night_school()}>
+        <Icon name={icons.moon}/>"Night school"
+      </button>
+    }
     <button
       class="ghost icon"
       aria-label="Mute"
