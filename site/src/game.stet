@@ -96,6 +96,10 @@ pub fn teach(lesson: Lesson) -> Refusal? { @saved_notebook.change(it => it.teach
 
 pub fn forget(scrap: Str) { @saved_notebook.change(it => it.forget(scrap)) }
 
+pub fn set_pin(lesson: Lesson, is_pinned: Bool) {
+  @saved_notebook.change(it => it.set_pin(lesson, is_pinned))
+}
+
 pub fn leave_week(seen: Week) {
   if not @saved_career.change(it => it.leave_week(seen)) {
     toasts.show("The week has moved on in another tab, so it's been kept.")

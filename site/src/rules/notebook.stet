@@ -12,13 +12,17 @@ pub Lesson is Json
 
 pub type Refusal = full | taken(word: Text)
 
-pub type Notebook { pub readonly lessons: List<Lesson> = [] }
+// `pins` has the scraps of the lessons that night school's advice has to keep.
+pub type Notebook { pub readonly lessons: List<Lesson> = [], pub readonly pins: List<Scrap> = [] }
   claim @lessons.size <= max_lessons
   // No abbreviation has two meanings.
   // allow(slow-guard): The claim above keeps the list to a few lessons.
   claim every later in 0..@lessons.size {
     every earlier in 0..later { @lessons[earlier].scrap != @lessons[later].scrap }
   }
+  // A pin goes when its lesson is forgotten.
+  // allow(slow-guard): There are only a few lessons to look through.
+  claim every pin in @pins { @lessons.any(lesson => lesson.scrap == pin) }
 
 pub Notebook is Json
 
@@ -42,6 +46,7 @@ pub fn Notebook.teach(edit self, lesson: Lesson) -> Refusal? {
   spec is_new = every known in old @lessons { known.scrap != lesson.scrap }
   claim (result is none) == (is_new and old @lessons.size < max_lessons)
   claim if result is none { @lessons == old @lessons + [lesson] } else { identical(self, old self) }
+  claim @pins == old @pins
 
   if @meaning(lesson.scrap) is some(word) { return :taken(word) }
   if @is_full() { return :full }
@@ -52,7 +57,26 @@ pub fn Notebook.teach(edit self, lesson: Lesson) -> Refusal? {
 pub fn Notebook.forget(edit self, scrap: Str) {
   claim every lesson in @lessons { lesson.scrap != scrap and (old @lessons).has(lesson) }
   claim every lesson in old @lessons { lesson.scrap == scrap or @lessons.has(lesson) }
+  claim every pin in old @pins { pin == scrap or @pins.has(pin) }
+  claim every pin in @pins { (old @pins).has(pin) }
 
   at = @lessons.find_where(lesson => lesson.scrap == scrap) else return
   _ = @lessons.remove(at)
+  @pins.retain(pin => pin != scrap)
+}
+
+pub fn Notebook.is_pinned(self, lesson: Lesson) -> Bool {
+  @lessons.has(lesson) and @pins.has(lesson.scrap)
+}
+
+// Does nothing if she has forgotten the lesson, as she may have in another tab.
+pub fn Notebook.set_pin(edit self, lesson: Lesson, is_pinned: Bool) {
+  claim @lessons == old @lessons
+  claim every other in @lessons {
+    @is_pinned(other) == if other == lesson { is_pinned } else { (old self).is_pinned(other) }
+  }
+
+  if not @lessons.has(lesson) { return }
+  @pins.retain(pin => pin != lesson.scrap)
+  if is_pinned { @pins.push(lesson.scrap) }
 }

@@ -25,3 +25,15 @@ test "a saved notebook that breaks the rules isn't read" {
   expect json.try_decode<Notebook>("\{\"lessons\":[{lesson},{lesson}]}") is none
   expect json.try_decode<Notebook>(`{"lessons":[{"scrap":"U!","word":"you"}]}`) is none
 }
+
+test "a pin goes with its lesson, and isn't put on another meaning of the scrap" {
+  (you, umbrellas) = (Lesson { scrap: "u", word: "you" }, Lesson { scrap: "u", word: "umbrellas" })
+  var notebook = Notebook()
+  _ = notebook.teach(you)
+  notebook.set_pin(you, true)
+  expect notebook.is_pinned(you) and not notebook.is_pinned(umbrellas)
+  notebook.forget("u")
+  _ = notebook.teach(umbrellas)
+  notebook.set_pin(you, true)
+  expect notebook.pins == []
+}

@@ -15,6 +15,9 @@ li {
 }
 li .note { display: inline-block; font-size: 0.85rem; }
 li button { position: absolute; top: 50%; right: 0; translate: 0 -50%; }
+li:has(.pin) { padding-left: 38px; }
+li .pin { right: auto; left: 0; }
+li .pin[aria-pressed=true] { background: #8e2f5c; color: var(--paper); }
 
 form { display: grid; grid-template-columns: minmax(0, 2fr) minmax(0, 3fr) auto; align-items: start; gap: 8px; margin-top: auto; }
 form > button { margin-top: 1.8rem; }

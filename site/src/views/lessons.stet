@@ -10,7 +10,7 @@ import ../rules/vocabulary { guess, vocabulary }
 const most_completions = 6
 const scrap_room = 24
 
-pub view Lessons() {
+pub view Lessons(has_pins: Bool = false) {
   live lessons = game.notebook.lessons
 
   <section class="sheet" aria-label="Miss Pym's notebook" tabindex="-1">
@@ -24,15 +24,30 @@ pub view Lessons() {
       </p>
     } else {
       <ul>
-        for lesson in @lessons { <LessonLine lesson={lesson}/> }
+        for lesson in @lessons { <LessonLine lesson={lesson} has_pin={has_pins}/> }
       </ul>
+      if has_pins {
+        <p class="note">"Pin a lesson, and the advice will keep it."</p>
+      }
     }
     <LessonForm/>
   </section>
 }
 
-view LessonLine(lesson: Lesson) {
+view LessonLine(lesson: Lesson, has_pin: Bool) {
+  live is_pinned = game.notebook.is_pinned(lesson)
+
   <li class="lesson">
+    if has_pin {
+      <button
+        class="ghost icon small pin"
+        aria-label="Pin {lesson.scrap}"
+        aria-pressed={@is_pinned}
+        on.click={game.set_pin(lesson, not @is_pinned)}
+      >
+        <Icon name={icons.pin}/>
+      </button>
+    }
     <span class="handwriting">{lesson.scrap}</span>
     " = "
     <span class="typewritten">{lesson.word}</span>

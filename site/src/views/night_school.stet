@@ -17,7 +17,7 @@ pub view NightSchool() {
     <Stage mood={:waiting} activity={:sitting} calendar="Night">
       <p>"Still here? Then let us go through the ledger. There is no overtime."</p>
     </Stage>
-    <div class="thirds"><Lessons/></div>
+    <div class="thirds"><Lessons has_pins/></div>
     <SlipTable slips={@slips} letters={game.career.ledger.letters.size}/>
   </div>
 }

@@ -1,5 +1,7 @@
 import test_tabs { BrowserTab, css, open_tab, wait }
-import ../helpers { old_week, open_school, open_week, slip_rows, take_letter, vowelless_pads }
+import ../helpers {
+  old_week, open_school, open_week, slip_rows, take_letter, teach, vowelless_pads,
+}
 
 with test_tabs
 
@@ -116,4 +118,21 @@ test "teaching from a row brings the slips and their suggestions up to date" {
   expect tab.is_visible("“t” already means “that”. Have her forget that first.")
   tab.click("Forget t")
   expect slip_rows(tab) == slips_of_two_letters
+}
+
+test "a pin is saved, comes off again, and goes when its lesson is forgotten" {
+  tab = open_school([])
+  teach(tab, "z", "zebra")
+  teach(tab, "q", "queen")
+  for pin in ["Pin z", "Pin q", "Pin q"] { tab.click(pin) }
+  tab.reload()
+  tab.click("Night school")
+  expect ["Pin z", "Pin q"].map(pin => tab.attribute(pin, "aria-pressed"))
+    == [some("true"), some("false")]
+
+  tab.click("Back to work")
+  tab.click("Forget z")
+  teach(tab, "z", "zebra")
+  tab.click("Night school")
+  expect tab.attribute("Pin z", "aria-pressed") == "false"
 }
