@@ -80,3 +80,11 @@ pub fn Notebook.set_pin(edit self, lesson: Lesson, is_pinned: Bool) {
   @pins.retain(pin => pin != lesson.scrap)
   if is_pinned { @pins.push(lesson.scrap) }
 }
+
+// The notebook with only its pinned lessons.
+pub fn Notebook.just_pinned(self) -> Notebook {
+  claim every lesson: Lesson { result.lessons.has(lesson) == @is_pinned(lesson) }
+  claim result.pins == @pins
+
+  Notebook { lessons: @lessons.filter(lesson => @pins.has(lesson.scrap)), pins: @pins }
+}

@@ -1,0 +1,85 @@
+// Works out the notebook that would pay most for the ledger's pairs.
+//
+// A lesson only changes what she types for its own scrap, so lessons for different scraps never
+// affect each other. Each can be weighed by itself, and the best are then taken in turn.
+import ./ledger { Jotting }
+import ./notebook { Lesson, Notebook, max_lessons }
+import ./tally { cents_if_right }
+import ./typist { type_up }
+
+// At worst, every lesson is forgotten and as many are learned. So a cent outweighs any changes.
+const merit_per_cent = 2 * max_lessons + 1
+
+// What those pairs would pay, at the usual rates.
+pub fn pay_with(notebook: Notebook, jottings: [Jotting]) -> Int {
+  jottings.sum(jotting => pay_if_typed(jotting, type_up(jotting.scrap, notebook)))
+}
+
+fn pay_if_typed(jotting: Jotting, typed: Str) -> Int {
+  claim result
+    == if typed == jotting.word { cents_if_right(jotting.word, jotting.scrap) } else { 0 }
+
+  if typed == jotting.word { cents_if_right(jotting.word, jotting.scrap) } else { 0 }
+}
+
+// What a lesson earns, less what it spoils.
+fn gain(lesson: Lesson, jottings: [Jotting]) -> Int {
+  usual = type_up(lesson.scrap, Notebook())
+  jottings.sum(jotting => {
+    if jotting.scrap != lesson.scrap { return 0 }
+    pay_if_typed(jotting, lesson.word) - pay_if_typed(jotting, usual)
+  })
+}
+
+// Keeping a lesson that she knows saves a change, and learning one makes a change.
+fn merit(lesson: Lesson, known: Notebook, jottings: [Jotting]) -> Int {
+  merit_per_cent * gain(lesson, jottings) + if known.lessons.has(lesson) { 1 } else { -1 }
+}
+
+data Candidate { lesson: Lesson, merit: Int }
+
+// No other lesson could have any merit, since it would mend nothing and she'd have to learn it.
+fn candidates_for(known: Notebook, jottings: [Jotting]) -> List<Candidate> {
+  lessons =
+    known.lessons + jottings.map(jotting => Lesson { scrap: jotting.scrap, word: jotting.word })
+  lessons
+    .map(lesson => Candidate { lesson, merit: merit(lesson, known, jottings) })
+    .sorted_by(it => (-it.merit, it.lesson.scrap[..], it.lesson.word[..]))
+}
+
+pub fn best_notebook(known: Notebook, jottings: [Jotting]) -> Notebook {
+  claim keeps_pins(known, result) and result.pins == known.pins
+
+  // No notebook that keeps the pins would pay more, or pay the same with fewer changes.
+  claim every other: Notebook {
+    if keeps_pins(known, other) { pay_with(other, jottings) <= pay_with(result, jottings) }
+  }
+
+  claim every other: Notebook {
+    if keeps_pins(known, other) and pay_with(other, jottings) == pay_with(result, jottings) {
+      changes(known, result) <= changes(known, other)
+    }
+  }
+
+  // The player is never advised into a loss, or to change anything for nothing.
+  claim pay_with(result, jottings) > pay_with(known, jottings) or changes(known, result) == 0
+
+  var best = known.just_pinned()
+  for candidate in candidates_for(known, jottings) {
+    // She refuses it if a better lesson has its scrap, or if better ones have filled the notebook.
+    if candidate.merit > 0 { _ = best.teach(candidate.lesson) }
+  }
+
+  best
+}
+
+spec fn keeps_pins(known: Notebook, other: Notebook) -> Bool {
+  every lesson in known.lessons {
+    if known.pins.has(lesson.scrap) { other.lessons.has(lesson) }
+  }
+}
+
+spec fn changes(known: Notebook, other: Notebook) -> Int {
+  other.lessons.count(lesson => not known.lessons.has(lesson))
+    + known.lessons.count(lesson => not other.lessons.has(lesson))
+}
