@@ -1,6 +1,7 @@
 // What's saved, which screen is showing, and the moves between screens.
 import storage
 import widgets/toasts
+import ./rules/advice { Advice }
 import ./rules/career { Career, Sheet, Week, read_career }
 import ./rules/letter { Token, compose }
 import ./rules/notebook { Lesson, Notebook, Refusal }
@@ -98,6 +99,14 @@ pub fn forget(scrap: Str) { @saved_notebook.change(it => it.forget(scrap)) }
 
 pub fn set_pin(lesson: Lesson, is_pinned: Bool) {
   @saved_notebook.change(it => it.set_pin(lesson, is_pinned))
+}
+
+pub fn take_advice(advice: Advice) {
+  @saved_career.read_again()
+  jottings = @career.ledger.jottings()
+  if not @saved_notebook.change(it => advice.follow(edit it, jottings)) {
+    toasts.show("Things have moved on in another tab, so look at the advice again.")
+  }
 }
 
 pub fn leave_week(seen: Week) {

@@ -76,3 +76,12 @@ pub fn open_school(pads: [Text] = vowelless_pads) -> BrowserTab {
 pub fn slip_rows(tab: BrowserTab) -> List<Text> {
   tab.texts(css(".slips tbody tr:has(button)")).map(row => row.replace(" Teach it", ""))
 }
+
+// The scraps to learn and to forget, and what the ledger would pay before and after.
+pub fn advice_of(tab: BrowserTab) -> (Text, Text, Text) {
+  (
+    tab.texts(css(`[aria-label="She would learn"] .handwriting`)).join(" "),
+    tab.texts(css(`[aria-label="She would forget"] .handwriting`)).join(" "),
+    tab.texts(css(".advice dd")).join(" to "),
+  )
+}

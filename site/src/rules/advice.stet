@@ -10,8 +10,54 @@ import ./typist { type_up }
 // At worst, every lesson is forgotten and as many are learned. So a cent outweighs any changes.
 const merit_per_cent = 2 * max_lessons + 1
 
+// `known` and `jottings` are the notebook and the ledger's pairs that `best` was worked out from.
+pub type Advice { known: Notebook, jottings: List<Jotting>, best: Notebook }
+
+pub fn Advice.new(known: Notebook, jottings: [Jotting]) -> Advice {
+  claim result.known == known and result.jottings == jottings
+  claim result.best == best_notebook(known, jottings)
+
+  Advice { known, jottings, best: best_notebook(known, jottings) }
+}
+
+pub fn Advice.cents_before(self) -> Int { pay_with(@known, @jottings) }
+
+pub fn Advice.cents_after(self) -> Int { pay_with(@best, @jottings) }
+
+// They're in the order of the slips, by what each is worth and then by word.
+pub fn Advice.to_learn(self) -> List<Lesson> {
+  claim every lesson: Lesson {
+    result.has(lesson) == (@best.lessons.has(lesson) and not @known.lessons.has(lesson))
+  }
+
+  @best.lessons
+    .filter(lesson => not @known.lessons.has(lesson))
+    .sorted_by(lesson => (-gain(lesson, @jottings), lesson.word[..]))
+}
+
+pub fn Advice.to_forget(self) -> List<Lesson> {
+  claim every lesson: Lesson {
+    result.has(lesson) == (@known.lessons.has(lesson) and not @best.lessons.has(lesson))
+  }
+
+  @known.lessons.filter(lesson => not @best.lessons.has(lesson))
+}
+
+// Returns false if another tab has changed the notebook or the ledger since it was worked out.
+pub fn Advice.follow(self, edit notebook: Notebook, jottings: [Jotting]) -> Bool {
+  claim result == (old notebook == @known and jottings == @jottings)
+  claim if result { notebook == @best } else { identical(notebook, old notebook) }
+
+  // Taking it gives exactly the figure that was shown.
+  claim if result { pay_with(notebook, jottings) == @cents_after() }
+
+  if notebook != @known or jottings != @jottings { return false }
+  notebook = @best
+  true
+}
+
 // What those pairs would pay, at the usual rates.
-pub fn pay_with(notebook: Notebook, jottings: [Jotting]) -> Int {
+fn pay_with(notebook: Notebook, jottings: [Jotting]) -> Int {
   jottings.sum(jotting => pay_if_typed(jotting, type_up(jotting.scrap, notebook)))
 }
 
@@ -47,7 +93,7 @@ fn candidates_for(known: Notebook, jottings: [Jotting]) -> List<Candidate> {
     .sorted_by(it => (-it.merit, it.lesson.scrap[..], it.lesson.word[..]))
 }
 
-pub fn best_notebook(known: Notebook, jottings: [Jotting]) -> Notebook {
+fn best_notebook(known: Notebook, jottings: [Jotting]) -> Notebook {
   claim keeps_pins(known, result) and result.pins == known.pins
 
   // No notebook that keeps the pins would pay more, or pay the same with fewer changes.

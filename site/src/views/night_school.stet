@@ -2,6 +2,7 @@
 import ../game
 import ../rules/slips { slips_in }
 import ../scene/stage { Stage }
+import ./advice_sheet { AdviceSheet }
 import ./lessons { Lessons }
 import ./slip_table { SlipTable }
 
@@ -17,7 +18,7 @@ pub view NightSchool() {
     <Stage mood={:waiting} activity={:sitting} calendar="Night">
       <p>"Still here? Then let us go through the ledger. There is no overtime."</p>
     </Stage>
-    <div class="thirds"><Lessons has_pins/></div>
+    <div class="thirds"><AdviceSheet/><Lessons has_pins/></div>
     <SlipTable slips={@slips} letters={game.career.ledger.letters.size}/>
   </div>
 }

@@ -1,6 +1,6 @@
 import test_tabs { BrowserTab, css, open_tab, wait }
 import ../helpers {
-  old_week, open_school, open_week, slip_rows, take_letter, teach, vowelless_pads,
+  advice_of, old_week, open_school, open_week, slip_rows, take_letter, teach, vowelless_pads,
 }
 
 with test_tabs
@@ -94,6 +94,7 @@ test "the slips outlast a resignation, without its goods and client, until ten m
   tab.click("Walk out")
   tab.click("Night school")
   expect slip_rows(tab) == slips_of_two_letters[2..]
+  expect advice_of(tab) == ("dr dept cust or w", "", "$1.06 to $1.34")
 
   tab.click("Back to work")
   tab.click("Start the week")
@@ -103,11 +104,15 @@ test "the slips outlast a resignation, without its goods and client, until ten m
   for _ in 0..3 { hand_in(tab, " ") }
   tab.click("Night school")
   expect slip_rows(tab) == slips_of_two_letters[2..]
+  expect advice_of(tab) == ("dr dept cust or w", "", "$1.06 to $1.34")
 
   tab.click("Back to work")
   hand_in(tab, " ")
   tab.click("Night school")
   expect slip_rows(tab) == ["that t the 1 5¢ ta", "dear dr door 1 4¢ dea", "we w was 1 3¢ we"]
+  expect advice_of(tab) == ("dr w", "", "$0.60 to $0.67")
+  teach(tab, "z", "zebra")
+  expect advice_of(tab) == ("dr w", "", "$0.60 to $0.67")
 }
 
 test "teaching from a row brings the slips and their suggestions up to date" {
