@@ -22,6 +22,7 @@
 }
 
 html { background: radial-gradient(ellipse at top, #2a504d, var(--blotter) 70%) fixed var(--blotter); }
+html:has(.school) { background: radial-gradient(ellipse at top, #1c2547, #0b0f22 70%) fixed #0b0f22; }
 body { background: none; }
 
 .office {

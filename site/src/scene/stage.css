@@ -26,3 +26,6 @@ svg {
   width: 100%;
   height: max(100cqi * 280 / 1200, min(40cqi, 210px));
 }
+
+/* The darkness goes on up the wall, behind the bubble. */
+.night svg { overflow: visible; }

@@ -35,7 +35,7 @@ pub view DrillPad(words: [Word], on.stop) {
     @pad = ""
   }
 
-  <Stage mood={@mood} activity={:sitting} calendar="Evening">
+  <Stage mood={@mood} activity={:sitting} calendar="Evening" is_night>
     <p class="call" role="status">
       if @drill.line.first() is some(call) {
         if call.is_again { "Again: " }

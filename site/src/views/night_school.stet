@@ -29,7 +29,7 @@ pub view NightSchool() {
     if @is_drilling {
       <DrillPad words={@words} on.stop={stop_drill()}/>
     } else {
-      <Stage mood={:waiting} activity={:sitting} calendar="Evening">
+      <Stage mood={:waiting} activity={:sitting} calendar="Evening" is_night>
         <p>"Still here? Then let us go through the ledger. There is no overtime."</p>
       </Stage>
       <div class="thirds">

@@ -1,4 +1,4 @@
-import test_tabs { BrowserTab, css, open_tab, wait }
+import test_tabs { BrowserTab, css, open_tab, role, wait }
 import ../helpers {
   advice_of, old_week, open_school, open_week, slip_rows, take_letter, teach, vowelless_pads,
 }
@@ -140,4 +140,11 @@ test "a pin is saved, comes off again, and goes when its lesson is forgotten" {
   teach(tab, "z", "zebra")
   tab.click("Night school")
   expect tab.attribute("Pin z", "aria-pressed") == "false"
+}
+
+test "it's the office after dark, and the day comes back with the work" {
+  tab = open_school([])
+  expect tab.name_of(role(:img)).starts_with("The office is dark but for one lamp.")
+  tab.click("Back to work")
+  expect tab.name_of(role(:img)).starts_with("Mr Bellows")
 }
