@@ -1,7 +1,7 @@
 // What's drawn over the room after dark. The lamp hangs in the middle, where a phone can see it.
 
 pub view Night() {
-  <rect y="-920" width="1200" height="1200" fill="#0b1240" opacity="0.74"/>
+  <rect y="-900" width="1200" height="1200" fill="#0b1240" opacity="0.74"/>
   <NightSky/>
   <path d="M640 44h40l300 236H340z" fill="#ffe2a0" opacity="0.16"/>
   <ellipse cx="660" cy="268" rx="310" ry="16" fill="#ffe2a0" opacity="0.16"/>

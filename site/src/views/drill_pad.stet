@@ -48,10 +48,11 @@ pub view DrillPad(words: [Word], on.stop) {
 
   // The box goes after the last word. This then takes the focus, so that a key presses no button.
   <section class="sheet drill" aria-label="The drill" tabindex="-1" on.keydown.escape={on.stop()}>
-    if not @drill.line.is_empty() {
+    if @drill.line.first() is some(call) {
       <form on.submit={submit()}>
         <label>
-          "Write a scrap, then press space or Enter"
+          // A short window may have scrolled his bubble out of sight.
+          <span>"Your scrap for "<b>{call.word}</b></span>
           <input
             class="handwriting"
             value={@pad}
@@ -62,6 +63,7 @@ pub view DrillPad(words: [Word], on.stop) {
             spellcheck="false"
             on.input={write(value)}
           />
+          <small>"Then press space or Enter."</small>
         </label>
       </form>
     }

@@ -3,7 +3,7 @@ import ../helpers { open_school, slip_rows }
 
 with test_tabs
 
-const box = "Write a scrap, then press space or Enter"
+const box = css(".drill input")
 
 fn call(tab: BrowserTab) -> Text { tab.texts(css(".call")).join("") }
 

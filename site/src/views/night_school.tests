@@ -1,7 +1,11 @@
+import json
+import random
 import test_tabs { BrowserTab, css, open_tab, role, wait }
 import ../helpers {
   advice_of, old_week, open_school, open_week, slip_rows, take_letter, teach, vowelless_pads,
 }
+import ../rules/ledger { Jotting }
+import ../rules/letter { compose }
 
 with test_tabs
 
@@ -147,4 +151,94 @@ test "it's the office after dark, and the day comes back with the work" {
   expect tab.name_of(role(:img)).starts_with("The office is dark but for one lamp.")
   tab.click("Back to work")
   expect tab.name_of(role(:img)).starts_with("Mr Bellows")
+}
+
+fn tab_to(tab: BrowserTab, label: Str, key: Str = "tab") {
+  for _ in 0..40 {
+    if not tab.is_focused(label) { tab.press(key) }
+  }
+
+  expect tab.is_focused(label)
+}
+
+test "all of it can be worked from the keyboard, which keeps its place when a button goes" {
+  set_time_limit(120s)
+  tab = open_school()
+  tab.click("Back to work")
+  tab_to(tab, "Night school", key: "shift+tab")
+  tab.press("enter")
+  tab_to(tab, "Teach her w for we")
+  tab.press("enter")
+  expect tab.count(css(".slips :focus")) == 1
+  tab_to(tab, "Pin w", key: "shift+tab")
+  tab.press("space")
+  tab_to(tab, "Take the advice", key: "shift+tab")
+  tab.press("enter")
+  expect tab.is_focused(css(".advice")) and advice_of(tab) == ("", "", "$1.53")
+
+  tab_to(tab, "Start the drill")
+  for key in ["enter", "t", "a", "space"] { tab.press(key) }
+  expect tab.is_visible("1 of 3 done")
+  tab_to(tab, "Back to work", key: "shift+tab")
+  tab.press("enter")
+  expect tab.is_focused("Take the letter")
+}
+
+test "it fits from 320 pixels wide, even with the longest scraps" {
+  set_time_limit(120s)
+  tab = open_school(["dear " + "c".repeat(995), vowelless_pads[1]])
+  tab.resize(each(320, 700), 400)
+  teach(tab, "w".repeat(24), "m".repeat(24))
+  expect not tab.overflows_horizontally(css("html"))
+  tab.click("Take the advice")
+  expect not tab.overflows_horizontally(css("html"))
+  tab.click("Start the drill")
+  tab.paste(css(".drill input"), "q".repeat(200) + " ")
+  expect not tab.overflows_horizontally(css("html"))
+  tab.click("Back to work")
+  expect not tab.overflows_horizontally(css("html"))
+}
+
+// Ten long letters, in which every word is misread from a scrap of its own.
+test "the longest list of slips can be read to its end" {
+  set_time_limit(120s)
+  letters = List.filled_by(10, seed => {
+    tokens = compose(seed, if seed % 2 == 0 { :thursday } else { :friday })
+    List.filled_by(tokens.size, at => {
+      Jotting { word: tokens[at].word, scrap: "q" + "x".repeat(seed + 1) + "z".repeat(at) }
+    })
+  })
+
+  tab = open_week()
+  tab.store(:local, "career", `{"ledger":{"letters":` + json.encode(letters) + "}}")
+  tab.click("Night school")
+  jottings = letters.flatten()
+  expect jottings.size > 400 and tab.count(css(".advice li")) == 5
+
+  var listed = List<Text>()
+  for page in 0..jottings.size.ceil_div(25) {
+    if page > 0 { tab.press_in("Next page", "enter") }
+    listed += slip_rows(tab).map(row => row.words().list()[..2].map(word => Text(word)).join(" "))
+  }
+
+  in_order = jottings.sorted_by(it => (min(0, it.scrap.size - it.word.size), it.word, it.scrap))
+  expect listed == in_order.map(it => "{it.word} {it.scrap}")
+}
+
+test "nothing that's done at night school changes the letters, the ledger or a best week" {
+  set_time_limit(120s)
+  var rng = random.new(each(0..3))
+  tab = open_week()
+  saved = `{"records":[{"pace":"stride","cents":512}],"week":` + old_week(vowelless_pads) + "}"
+  tab.store(:local, "career", saved)
+  tab.click("Night school")
+  for _ in 0..20 {
+    buttons = tab.count(css(".school section button"))
+    tab.focus(css(".school"))
+    for _ in 0..2 + rng.below(buttons + 3) { tab.press("tab") }
+    if tab.count(css(".school section :focus")) == 1 { tab.press("enter") }
+    expect tab.stored(:local, "career") == saved
+  }
+
+  expect tab.stored(:local, "notebook") is not none
 }

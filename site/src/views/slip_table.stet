@@ -31,8 +31,9 @@ pub view SlipTable(slips: [Slip], letters: Int) {
     data_table.column("shortest", "Shortest", sortable: false, has_data: false),
     data_table.column("lesson", "Keep yours?", sortable: false, has_data: false),
   ]
-  live table =
-    data_table.table(slips.map(row_for), row => "{row.said} {row.wrote}", @columns, is_paged: false)
+
+  // It's in pages, since Tab can outrun a long list that only draws the rows in view.
+  live table = data_table.table(slips.map(row_for), row => "{row.said} {row.wrote}", @columns)
 
   // A row goes once it's taught, and this then takes the focus.
   <section class="sheet slips" aria-label="Your slips" tabindex="-1">
@@ -60,6 +61,7 @@ pub view SlipTable(slips: [Slip], letters: Int) {
           }
         }
       </data_table.Table>
+      <data_table.Footer table={@table} label="Pages of slips"/>
     }
   </section>
 }

@@ -14,3 +14,7 @@ li[aria-current] { background: var(--brass); color: var(--ink); font-weight: bol
   li { flex: 1; align-content: center; padding: 3px 0; }
   li b { display: block; }
 }
+
+@media (max-width: 460px) {
+  .night-school { order: 2; width: 100%; border-radius: 14px; background: rgb(0 0 0 / 0.22); }
+}

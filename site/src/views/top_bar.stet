@@ -17,7 +17,7 @@ pub view TopBar() {
       <button class="ghost" on.click={await resign(week)}>"Resign"</button>
     }
     if game.screen is :desk {
-      <button id="night-school" class="ghost" on.click={game.go_to_night_school()}>
+      <button class="ghost night-school" on.click={game.go_to_night_school()}>
         <Icon name={icons.moon}/>"Night school"
       </button>
     }
