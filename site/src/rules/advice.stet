@@ -7,6 +7,8 @@ import ./notebook { Lesson, Notebook, max_lessons }
 import ./tally { cents_if_right }
 import ./typist { type_up }
 
+part proofs/advice
+
 // At worst, every lesson is forgotten and as many are learned. So a cent outweighs any changes.
 const merit_per_cent = 2 * max_lessons + 1
 
@@ -58,6 +60,8 @@ pub fn Advice.follow(self, edit notebook: Notebook, jottings: [Jotting]) -> Bool
 
 // What those pairs would pay, at the usual rates.
 fn pay_with(notebook: Notebook, jottings: [Jotting]) -> Int {
+  claim result == pay_of(notebook, jottings)
+
   jottings.sum(jotting => pay_if_typed(jotting, type_up(jotting.scrap, notebook)))
 }
 
@@ -70,6 +74,8 @@ fn pay_if_typed(jotting: Jotting, typed: Str) -> Int {
 
 // What a lesson earns, less what it spoils.
 fn gain(lesson: Lesson, jottings: [Jotting]) -> Int {
+  claim result == gain_of(lesson, jottings)
+
   usual = type_up(lesson.scrap, Notebook())
   jottings.sum(jotting => {
     if jotting.scrap != lesson.scrap { return 0 }
@@ -79,6 +85,8 @@ fn gain(lesson: Lesson, jottings: [Jotting]) -> Int {
 
 // Keeping a lesson that she knows saves a change, and learning one makes a change.
 fn merit(lesson: Lesson, known: Notebook, jottings: [Jotting]) -> Int {
+  claim result == merit_of(lesson, known, jottings)
+
   merit_per_cent * gain(lesson, jottings) + if known.lessons.has(lesson) { 1 } else { -1 }
 }
 
@@ -86,6 +94,18 @@ data Candidate { lesson: Lesson, merit: Int }
 
 // No other lesson could have any merit, since it would mend nothing and she'd have to learn it.
 fn candidates_for(known: Notebook, jottings: [Jotting]) -> List<Candidate> {
+  claim every candidate in result {
+    candidate.merit == merit_of(candidate.lesson, known, jottings)
+  }
+
+  claim every later in 0..result.size {
+    every earlier in 0..later { result[earlier].merit >= result[later].merit }
+  }
+
+  claim every lesson: Lesson {
+    merit_of(lesson, known, jottings) <= 0 or result.any(candidate => candidate.lesson == lesson)
+  }
+
   lessons =
     known.lessons + jottings.map(jotting => Lesson { scrap: jotting.scrap, word: jotting.word })
   lessons
@@ -110,11 +130,30 @@ fn best_notebook(known: Notebook, jottings: [Jotting]) -> Notebook {
   // The player is never advised into a loss, or to change anything for nothing.
   claim pay_with(result, jottings) > pay_with(known, jottings) or changes(known, result) == 0
 
-  var best = known.just_pinned()
-  for candidate in candidates_for(known, jottings) {
-    // She refuses it if a better lesson has its scrap, or if better ones have filled the notebook.
-    if candidate.merit > 0 { _ = best.teach(candidate.lesson) }
+  candidates = candidates_for(known, jottings)
+  var best = known.just_pinned(), next = 0
+  while next < candidates.size and candidates[next].merit > 0 and not best.is_full() {
+    invariant 0 <= next <= candidates.size and keeps_pins(known, best) and best.pins == known.pins
+    invariant every at in 0..next { is_matched(candidates[at].lesson, best, known, jottings) }
+    invariant every lesson in best.lessons {
+      known.is_pinned(lesson)
+        or merit_of(lesson, known, jottings) >= max(0, candidates.get(next)?.merit else 0)
+    }
+
+    // She refuses it if a pinned or better lesson has its scrap.
+    _ = best.teach(candidates[next].lesson)
+    next += 1
   }
+
+  spec bar = max(0, candidates.get(next)?.merit else 0)
+  prove is_filled_down_to(bar, best, known, jottings)
+  prove every other: Notebook {
+    if keeps_pins(known, other) { is_no_better(other, best, known, jottings) }
+  } by {
+    if keeps_pins(known, other) { nothing_is_better(other, best, bar, known, jottings) }
+  }
+
+  prove is_no_better(known, best, known, jottings) and changes(known, known) == 0
 
   best
 }
