@@ -1,5 +1,7 @@
 import test_tabs { css }
-import ../helpers { advice_of, old_week, open_school, slip_rows, teach, vowelless_pads }
+import ../helpers {
+  advice_of, old_week, open_school, slip_rows, take_letter, teach, vowelless_pads,
+}
 
 with test_tabs
 
@@ -74,4 +76,17 @@ test "advice that another tab has overtaken isn't taken, and is worked out again
   tab.click("Take the advice")
   expect tab.is_visible("Things have moved on in another tab, so look at the advice again.")
   expect advice_of(tab).2 == figures
+}
+
+test "the advice can be taken when nothing can be saved, and the unsaved letter stays" {
+  set_time_limit(120s)
+  tab = helpers.open_week()
+  tab.set_storage_full(true)
+  take_letter(tab, vowelless_pads[0])
+  tab.click("On to Tuesday")
+  tab.click("Night school")
+  tab.click("Take the advice")
+  expect advice_of(tab) == ("", "", "$0.78")
+  tab.click("Back to work")
+  expect tab.is_visible("Tuesday: A slight delay")
 }

@@ -192,3 +192,29 @@ test "a ledger that goes bad during a letter is named, though filing that letter
   tab.click("Dismiss")
   expect notices(tab) == []
 }
+
+test "a ledger is either there or named, beside any week and best weeks, and takes neither" {
+  set_time_limit(120s)
+  (is_week_sound, are_records_sound) = (each(true, false), each(true, false))
+  is_ledger_sound = each(true, false)
+  saved = with_ledger(
+    if is_week_sound { sound_week } else { bad_week },
+    if are_records_sound { sound_records } else { "7" },
+    if is_ledger_sound { `{"letters":[[{"word":"we","scrap":"w"}]]}` } else { "null" },
+  )
+  tab = open_with(saved, none)
+
+  var expected = List<Text>()
+  if not is_week_sound { expected.push(week_notice) }
+  if not are_records_sound { expected.push(best_weeks_notice) }
+  if not is_ledger_sound { expected.push(ledger_notice) }
+  expect notices(tab) == expected and tab.is_visible("Take the letter") == is_week_sound
+
+  if not is_week_sound { tab.click("Start the week") }
+  tab.click("Resign")
+  tab.click("Walk out")
+  tab.reload()
+  expect tab.count(css(".best")) == if are_records_sound { 1 } else { 0 }
+  tab.click("Night school")
+  expect helpers.slip_rows(tab) == if is_ledger_sound { ["we w was 1 3¢ we"] } else { [] }
+}
