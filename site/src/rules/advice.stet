@@ -133,7 +133,6 @@ fn best_notebook(known: Notebook, jottings: [Jotting]) -> Notebook {
   candidates = candidates_for(known, jottings)
   var best = known.just_pinned(), next = 0
   while next < candidates.size and candidates[next].merit > 0 and not best.is_full() {
-    invariant 0 <= next <= candidates.size and keeps_pins(known, best) and best.pins == known.pins
     invariant every at in 0..next { is_matched(candidates[at].lesson, best, known, jottings) }
     invariant every lesson in best.lessons {
       known.is_pinned(lesson)
@@ -145,6 +144,7 @@ fn best_notebook(known: Notebook, jottings: [Jotting]) -> Notebook {
     next += 1
   }
 
+  // Every lesson that was chosen reaches the bar, and any other that passes it has lost its scrap.
   spec bar = max(0, candidates.get(next)?.merit else 0)
   prove is_filled_down_to(bar, best, known, jottings)
   prove every other: Notebook {

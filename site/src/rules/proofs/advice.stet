@@ -72,11 +72,13 @@ proof fn nothing_is_better(
   claim is_no_better(other, best, known, jottings)
 
   swaps_lose_nothing(other.lessons, best.lessons, bar, lesson => merit_of(lesson, known, jottings))
+
+  // For each notebook, the merits add up to a constant, plus 11 times its pay, less its changes.
   merits_add_up(other.lessons, known, jottings)
-  merits_add_up(best.lessons, known, jottings)
   shared_count_is_mutual(other.lessons, known.lessons)
-  shared_count_is_mutual(best.lessons, known.lessons)
   gains_add_up(other, jottings)
+  merits_add_up(best.lessons, known, jottings)
+  shared_count_is_mutual(best.lessons, known.lessons)
   gains_add_up(best, jottings)
 }
 
@@ -102,7 +104,6 @@ proof fn swaps_lose_nothing(
     if chosen.size > 0 { swaps_lose_nothing(others, chosen[1..], bar, worth) }
   } else if chosen.find_where(rival => rival.scrap == others[0].scrap) is some(at) {
     swaps_lose_nothing(others[1..], chosen.without(at), bar, worth)
-    sum_without(chosen, at, worth)
   } else {
     swaps_lose_nothing(others[1..], chosen, bar, worth)
   }
@@ -122,18 +123,7 @@ proof fn shared_count_is_mutual(ours: [Lesson], theirs: [Lesson]) {
   claim ours.size - ours.count(lesson => not theirs.has(lesson))
     == theirs.size - theirs.count(lesson => not ours.has(lesson))
 
-  if ours.size > 0 {
-    shared_count_is_mutual(ours[1..], theirs)
-    one_more_is_shared(ours, theirs)
-  }
-}
-
-proof fn one_more_is_shared(ours: [Lesson], theirs: [Lesson]) {
-  require ours.size > 0 and not ours[1..].has(ours[0]) and have_own_scraps(theirs)
-  claim theirs.count(lesson => not ours[1..].has(lesson))
-    == theirs.count(lesson => not ours.has(lesson)) + if theirs.has(ours[0]) { 1 } else { 0 }
-
-  if theirs.size > 0 { one_more_is_shared(ours, theirs[1..]) }
+  if ours.size > 0 { shared_count_is_mutual(ours[1..], theirs) }
 }
 
 // A notebook pays what a blank one would, and each lesson's gain.
