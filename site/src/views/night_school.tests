@@ -187,7 +187,7 @@ test "all of it can be worked from the keyboard, which keeps its place when a bu
 test "it fits from 320 pixels wide, even with the longest scraps" {
   set_time_limit(120s)
   tab = open_school(["dear " + "c".repeat(995), vowelless_pads[1]])
-  tab.resize(each(320, 700), 400)
+  tab.resize(each(320, 700, 800), 400)
   teach(tab, "w".repeat(24), "m".repeat(24))
   expect not tab.overflows_horizontally(css("html"))
   tab.click("Take the advice")

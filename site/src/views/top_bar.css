@@ -9,7 +9,7 @@ li { margin: 0; padding: 4px 10px; border-radius: 14px; background: rgb(0 0 0 / 
 li b { color: var(--brass); }
 li[aria-current] { background: var(--brass); color: var(--ink); font-weight: bold; }
 
-@media (max-width: 700px) {
+@media (max-width: 940px) {
   ol { order: 1; width: 100%; font-size: 0.8rem; }
   li { flex: 1; align-content: center; padding: 3px 0; }
   li b { display: block; }
