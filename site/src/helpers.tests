@@ -34,6 +34,9 @@ pub const untidy_pad = """
   attention of our please qzx return the coupon with a modest deposit yours faithfully
   """
 
+// Monday in full, but for three words that are cut off too soon.
+pub const clipped_pad = monday.replace("your", "yo").replace("requires", "req").replace("foreman", "fore")
+
 pub fn teach(tab: BrowserTab, scrap: Str, word: Str) {
   tab.type("Scrap", scrap)
   tab.type("Means", word)

@@ -3,23 +3,26 @@ import fields
 import extra/data_table
 import widgets/toasts
 import ../game
+import ../rules/easy { easy_scrap }
 import ../rules/marking { Misreading }
-import ../rules/notebook { Lesson }
+import ../rules/notebook { Lesson, Notebook }
 import ../rules/scrap { Scrap, Word }
 import ../rules/typist { expand }
 import ./lessons { explain }
-import ./suggestion { Suggestion }
+import ./suggestion { EasySuggestion, Suggestion }
 
-data Correction { id: Text, said: Word, wrote: Scrap, typed: Text, shortest: Text? }
+data Correction { id: Text, said: Word, wrote: Scrap, typed: Text, shortest: Text?, easy: Text? }
 Correction is fields.Fields
 
-pub view Corrections(misreadings: [Misreading]) {
-  live rows = List.filled_by(misreadings.size, at => correction(at, misreadings[at]))
+// `notebook` is the one that the letter was typed from.
+pub view Corrections(misreadings: [Misreading], notebook: Notebook) {
+  live rows = List.filled_by(misreadings.size, at => correction(at, misreadings[at], notebook))
   live columns = [
     data_table.column("said", "He said", width: 150),
     data_table.column("wrote", "You wrote"),
     data_table.column("typed", "She typed", width: 170),
     data_table.column("shortest", "Shortest"),
+    data_table.column("easy", "Easy"),
     data_table.column("lesson", "Keep yours?", sortable: false, has_data: false),
   ]
   live table = data_table.table(@rows, row => row.id, @columns, is_paged: false)
@@ -35,6 +38,9 @@ pub view Corrections(misreadings: [Misreading]) {
           "shortest" => <span class="suggestion handwriting">
             <Suggestion word={row.said} was={row.shortest}/>
           </span>
+          "easy" => <span class="easy handwriting">
+            <EasySuggestion word={row.said} was={row.easy}/>
+          </span>
           else => <TeachButton lesson={Lesson { scrap: row.wrote, word: row.said }}/>
         }
       }
@@ -42,13 +48,14 @@ pub view Corrections(misreadings: [Misreading]) {
   </section>
 }
 
-fn correction(at: Int, misreading: Misreading) -> Correction {
+fn correction(at: Int, misreading: Misreading, notebook: Notebook) -> Correction {
   Correction {
     id: "{at}",
     said: misreading.token.word,
     wrote: misreading.scrap,
     typed: misreading.typed,
     shortest: misreading.shortest,
+    easy: easy_scrap(misreading.token.word, notebook),
   }
 }
 

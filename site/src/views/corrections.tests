@@ -1,5 +1,5 @@
 import test_tabs { css }
-import ../helpers { monday, open_week, take_letter, teach, untidy_pad }
+import ../helpers { clipped_pad, monday, open_week, take_letter, teach, untidy_pad, vowelless_pads }
 
 with test_tabs
 
@@ -7,9 +7,9 @@ test "a scrap can be taught from the table, which doesn't change the typed page"
   tab = open_week()
   take_letter(tab, untidy_pad)
   expect tab.texts(css("tbody tr:has(button)")) == [
-    "captain cptn constipation capi Teach it",
-    "department dept desperate dpm Teach it",
-    "customer cust custard csor Teach it",
+    "captain cptn constipation capi capta Teach it",
+    "department dept desperate dpm depart Teach it",
+    "customer cust custard csor custome Teach it",
   ]
 
   tab.click("Teach her cust for customer")
@@ -62,4 +62,54 @@ test "a scrap that works again once a lesson is forgotten isn't said to be taugh
   tab.click("Forget t")
   expect tab.texts(css("tbody button")) == ["Works now"]
   expect tab.is_disabled("Teach her t for the")
+}
+
+test "the easy scrap follows the shortest under a new or reopened letter, and isn't in the marks" {
+  set_time_limit(120s)
+  tab = open_week()
+  take_letter(tab, vowelless_pads[0])
+  if each(false, true) {
+    tab.click("On to Tuesday")
+    tab.click("Read Monday's letter")
+  }
+
+  expect tab.texts(css(".total dd")) == ["$0.48"]
+  expect tab.texts(css(".misread"))[4] == "tremble. trombones tbo"
+  expect tab.texts(css("thead th"))[3..] == ["Shortest", "Easy", "Keep yours?"]
+  expect tab.texts(css("tbody tr:has(button)")) == [
+    "dear dr door dea dea Teach it",
+    "captain cptn constipation capi capta Teach it",
+    "that t the ta tha Teach it",
+    "department dept desperate dpm depart Teach it",
+    "trombones trmb tremble tbo trom Teach it",
+    "customer cust custard csor custome Teach it",
+    "our or or our our Teach it",
+  ]
+}
+
+test "the easy scrap is the whole word if there's nowhere to stop" {
+  tab = open_week()
+  take_letter(tab, clipped_pad)
+  expect tab.texts(css(".total dd")) == ["$0.52"]
+  expect tab.texts(css(".suggestion")) == ["yr", "rqis", "fem"]
+  expect tab.texts(css(".easy")) == ["your", "requires", "forem"]
+}
+
+test "an easy scrap is brought up to date when a lesson spoils it, or is forgotten" {
+  set_time_limit(120s)
+  tab = open_week()
+  teach(tab, "requires", "railway")
+  take_letter(tab, clipped_pad)
+  expect tab.texts(css(".easy")) == ["your", "no easy scrap", "forem"]
+  if each(false, true) {
+    tab.reload()
+    tab.click("Read Monday's letter")
+  }
+
+  tab.click("Forget requires")
+  teach(tab, "your", "yours")
+  teach(tab, "forem", "forest")
+  expect tab.texts(css(".easy"))
+    == ["your now no easy scrap", "none now requires", "forem now forema"]
+  expect tab.texts(css(".easy del")) == ["your", "none", "forem"]
 }

@@ -74,7 +74,9 @@ pub view Finished(sheet: Sheet, is_reopened: Bool = false) {
         <Lessons/>
       }
     </div>
-    if not @is_typing and not @mistakes.is_empty() { <Corrections misreadings={@mistakes}/> }
+    if not @is_typing and not @mistakes.is_empty() {
+      <Corrections misreadings={@mistakes} notebook={sheet.notebook}/>
+    }
   </div>
 }
 

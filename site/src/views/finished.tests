@@ -1,6 +1,7 @@
 import random
 import test_tabs { css, role, wait }
 import ../helpers { monday, open_week, take_letter, untidy_pad }
+import ../rules/easy { easy_scrap }
 import ../rules/layout
 import ../rules/letter { compose }
 import ../rules/marking { mark }
@@ -128,8 +129,11 @@ test "the page, the table, the wages and the copy all show the marked entries" {
     == entries.filter_map(entry => if entry is :missed(token) { token.text() } else { none })
   expect tab.texts(css(".stray"))
     == entries.filter_map(entry => if entry is :stray(_, typed) { Text(typed) } else { none })
-  expect tab.texts(css("tbody tr:has(button)"))
-    == mistakes.map(it => "{it.token.word} {it.scrap} {it.typed} {it.shortest else ""} Teach it")
+  expect tab.texts(css("tbody tr:has(button)")) == mistakes.map(it => {
+    easy = easy_scrap(it.token.word, Notebook()) else ""
+    "{it.token.word} {it.scrap} {it.typed} {it.shortest else ""} {easy} Teach it"
+  })
+
   expect tab.texts(css(".total dd")) == [dollars(tally(entries).cents())]
 
   tab.click("Marks")

@@ -1,16 +1,23 @@
-// The shortest scrap for a word, wherever one is suggested.
+// The scraps that are suggested for a word that was misread in a letter.
 import ../game
+import ../rules/easy { easy_scrap }
 import ../rules/scrap { Word }
 import ../rules/shortest { shortest_scrap }
 
+pub view Suggestion(word: Word, was: Text?) {
+  <UpToDate was={was} now={shortest_scrap(word, game.notebook)} if_none="no scrap works"/>
+}
+
+pub view EasySuggestion(word: Word, was: Text?) {
+  <UpToDate was={was} now={easy_scrap(word, game.notebook)} if_none="no easy scrap"/>
+}
+
 // `was` is the one that would have worked in the letter. A lesson that's given or forgotten since
 // can spoil it, or improve on it.
-pub view Suggestion(word: Word, was: Text?) {
-  live now = shortest_scrap(word, game.notebook)
-
-  if @now != was {
+view UpToDate(was: Text?, now: Text?, if_none: Str) {
+  if now != was {
     <del>{was else "none"}</del>
     <small>" now "</small>
   }
-  {@now else "no scrap works"}
+  {now else if_none}
 }
