@@ -22,7 +22,8 @@ test "taking the advice gives the figure shown, and changes no letter or its pay
   expect tab.texts(css(".lesson .typewritten")).sorted()
     == ["captain", "customer", "dear", "department", "trombones"]
   expect advice_of(tab) == ("", "", "$1.56") and tab.is_visible("There's nothing to change.")
-  expect slip_rows(tab) == ["that t the 2 10¢ ta", "our or or 1 3¢ our", "we w was 1 3¢ we"]
+  expect slip_rows(tab)
+    == ["that t the 2 10¢ ta tha", "our or or 1 3¢ our our", "we w was 1 3¢ we we"]
   expect tab.stored(:local, "career") == career
 
   tab.click("Back to work")
@@ -36,7 +37,7 @@ test "the advice forgets lessons that spoil or crowd out better ones, unless the
   tab = open_school()
   tab.click("Teach her t for that")
   teach(tab, "z", "zebra")
-  expect slip_rows(tab)[0] == "the t that 6 24¢ th"
+  expect slip_rows(tab)[0] == "the t that 6 24¢ th th"
   expect advice_of(tab) == ("trmb cptn dr dept cust", "t z", "$0.96 to $1.56")
 
   tab.click("Pin z")

@@ -10,14 +10,14 @@ import ../rules/letter { compose }
 with test_tabs
 
 const slips_of_two_letters: List<Text> = [
-  "trombones trmb tremble 2 14¢ tbo",
-  "captain cptn constipation 2 10¢ capi",
-  "that t the 2 10¢ ta",
-  "dear dr door 2 8¢ dea",
-  "department dept desperate 1 8¢ dpm",
-  "customer cust custard 1 6¢ csor",
-  "our or or 1 3¢ our",
-  "we w was 1 3¢ we",
+  "trombones trmb tremble 2 14¢ tbo trom",
+  "captain cptn constipation 2 10¢ capi capta",
+  "that t the 2 10¢ ta tha",
+  "dear dr door 2 8¢ dea dea",
+  "department dept desperate 1 8¢ dpm depart",
+  "customer cust custard 1 6¢ csor custome",
+  "our or or 1 3¢ our our",
+  "we w was 1 3¢ we we",
 ]
 
 fn hand_in(tab: BrowserTab, pad: Str) {
@@ -86,7 +86,8 @@ test "a letter that's taken in two tabs at once is entered once" {
   for tab in [first, second] {
     tab.click("On to Thursday")
     tab.click("Night school")
-    expect slip_rows(tab)[..2] == ["trombones trmb tremble 2 14¢ tbo", "dear dr door 3 12¢ dea"]
+    expect slip_rows(tab)[..2]
+      == ["trombones trmb tremble 2 14¢ tbo trom", "dear dr door 3 12¢ dea dea"]
   }
 }
 
@@ -113,7 +114,8 @@ test "the slips outlast a resignation, without its goods and client, until ten m
   tab.click("Back to work")
   hand_in(tab, " ")
   tab.click("Night school")
-  expect slip_rows(tab) == ["that t the 1 5¢ ta", "dear dr door 1 4¢ dea", "we w was 1 3¢ we"]
+  expect slip_rows(tab)
+    == ["that t the 1 5¢ ta tha", "dear dr door 1 4¢ dea dea", "we w was 1 3¢ we we"]
   expect advice_of(tab) == ("dr w", "", "$0.60 to $0.67")
   teach(tab, "z", "zebra")
   expect advice_of(tab) == ("dr w", "", "$0.60 to $0.67")
@@ -122,11 +124,24 @@ test "the slips outlast a resignation, without its goods and client, until ten m
 test "teaching from a row brings the slips and their suggestions up to date" {
   tab = open_school()
   tab.click("Teach her t for that")
-  expect slip_rows(tab)[0] == "the t that 6 24¢ th"
+  expect slip_rows(tab)[0] == "the t that 6 24¢ th th"
   tab.click("Teach her t for the")
   expect tab.is_visible("“t” already means “that”. Have her forget that first.")
   tab.click("Forget t")
   expect slip_rows(tab) == slips_of_two_letters
+}
+
+test "a lesson changes a slip's easy scrap only by giving it to another word" {
+  set_time_limit(120s)
+  tab = open_school()
+  expect tab.texts(css("thead th"))[5..] == ["Shortest", "Easy", "Keep yours?"]
+  teach(tab, "z", "trombones")
+  expect slip_rows(tab)[0] == "trombones trmb tremble 2 14¢ z trom"
+
+  teach(tab, "trom", "trousers")
+  teach(tab, "our", "hour")
+  expect tab.texts(css(".easy"))
+    == ["tromb", "capta", "tha", "dea", "depart", "custome", "no easy scrap", "we"]
 }
 
 test "a pin is saved, comes off again, and goes when its lesson is forgotten" {

@@ -216,5 +216,5 @@ test "a ledger is either there or named, beside any week and best weeks, and tak
   tab.reload()
   expect tab.count(css(".best")) == if are_records_sound { 1 } else { 0 }
   tab.click("Night school")
-  expect helpers.slip_rows(tab) == if is_ledger_sound { ["we w was 1 3¢ we"] } else { [] }
+  expect helpers.slip_rows(tab) == if is_ledger_sound { ["we w was 1 3¢ we we"] } else { [] }
 }

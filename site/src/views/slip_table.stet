@@ -2,6 +2,7 @@
 import fields
 import extra/data_table
 import ../game
+import ../rules/easy { easy_scrap }
 import ../rules/notebook { Lesson }
 import ../rules/scrap { Scrap, Word }
 import ../rules/shortest { shortest_scrap }
@@ -29,6 +30,7 @@ pub view SlipTable(slips: [Slip], letters: Int) {
     data_table.column("times", "Times", sortable: false, numeric: true),
     data_table.column("cents", "Cost", sortable: false, numeric: true),
     data_table.column("shortest", "Shortest", sortable: false, has_data: false),
+    data_table.column("easy", "Easy", sortable: false, has_data: false),
     data_table.column("lesson", "Keep yours?", sortable: false, has_data: false),
   ]
 
@@ -56,6 +58,9 @@ pub view SlipTable(slips: [Slip], letters: Int) {
             "cents" => "{row.cents}¢"
             "shortest" => <span class="suggestion handwriting">
               {shortest_scrap(row.said, game.notebook) else "no scrap works"}
+            </span>
+            "easy" => <span class="easy handwriting">
+              {easy_scrap(row.said, game.notebook) else "no easy scrap"}
             </span>
             else => <TeachButton lesson={Lesson { scrap: row.wrote, word: row.said }}/>
           }
