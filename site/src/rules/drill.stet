@@ -1,4 +1,5 @@
 // Practice on the words of the slips, with no clock and nothing at stake.
+import ./easy { easy_scrap }
 import ./notebook { Notebook }
 import ./scrap { Scrap, Word }
 import ./shortest { shortest_scrap }
@@ -42,6 +43,24 @@ fn is_good_enough(scrap: Scrap, word: Word, notebook: Notebook) -> Bool {
   if type_up(scrap, notebook) != word { return false }
   best = shortest_scrap(word, notebook) else return true
   scrap.size < word.size or scrap.size <= best.size
+}
+
+// The easy scrap to show after the shortest, when a word isn't done.
+pub fn easy_hint(word: Word, notebook: Notebook) -> Text? {
+  spec usual = easy_scrap(word, notebook)
+  claim if usual == word or usual == shortest_scrap(word, notebook) {
+    result is none
+  } else {
+    result == usual
+  }
+
+  // A player who takes the hint is never told that it's wrong or too long.
+  claim every scrap: Scrap {
+    if result == scrap { is_good_enough(scrap, word, notebook) }
+  }
+
+  hint = try easy_scrap(word, notebook)
+  if hint == word or shortest_scrap(word, notebook) == hint { none } else { hint }
 }
 
 pub data Call { word: Word, is_again: Bool }

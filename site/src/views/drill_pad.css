@@ -7,7 +7,7 @@ input { font-size: 1.5rem; }
 .outcome { display: grid; gap: 4px; align-content: start; min-height: 3.6em; font-size: 1.1rem; overflow-wrap: anywhere; }
 .done { color: #2c6b37; }
 .again { color: var(--red-pencil); }
-.suggestion { font-weight: bold; }
+.suggestion, .easy { font-weight: bold; }
 
 footer { display: flex; align-items: center; justify-content: space-between; gap: 10px; }
 .count { color: var(--faint-ink); }

@@ -1,6 +1,6 @@
 // He calls out one word at a time, and she types each scrap at once.
 import ../game
-import ../rules/drill { Attempt, Drill }
+import ../rules/drill { Attempt, Drill, easy_hint }
 import ../rules/scrap { Scrap, Word, finished_scraps_in, scraps_in }
 import ../rules/shortest { shortest_scrap }
 import ../scene/boss { Mood }
@@ -90,6 +90,9 @@ view Outcome(attempt: Attempt) {
     <p class="again">
       if attempt.typed == attempt.word { "Right, but too long. " }
       "The shortest for “{attempt.word}” is "<span class="suggestion handwriting">{best}</span>"."
+      if easy_hint(attempt.word, game.notebook) is some(hint) {
+        " The easy one is "<span class="easy handwriting">{hint}</span>"."
+      }
     </p>
   } else {
     <p class="again">"No scrap works for “{attempt.word}” now."</p>

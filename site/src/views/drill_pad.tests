@@ -1,5 +1,5 @@
 import test_tabs { BrowserTab, css, wait }
-import ../helpers { open_school, slip_rows }
+import ../helpers { clipped_pad, open_school, slip_rows }
 
 with test_tabs
 
@@ -64,7 +64,7 @@ test "the drill waits for a scrap, can be stopped, and then starts afresh" {
   tab.paste(box, "tbo captain t")
   expect call(tab) == "that" and tab.value(box) == "t" and tab.is_visible("1 of 8 done")
   expect outcome(tab)
-    == "You wrote captain, and she types captain. Right, but too long. The shortest for “captain” is capi."
+    == "You wrote captain, and she types captain. Right, but too long. The shortest for “captain” is capi. The easy one is capta."
 
   if each(true, false) { tab.press("escape") } else { tab.click("Stop the drill") }
   expect tab.is_focused("Start the drill")
@@ -81,4 +81,45 @@ test "a lesson from another tab changes the scrap that's shown, and that one wor
   expect tab.texts(css(".suggestion")) == ["der"]
   tab.paste(box, "der ")
   expect call(tab) == "You got 0 of 1 first time."
+}
+
+// Writes a scrap, and returns the ones that are then suggested.
+fn hints_after(tab: BrowserTab, scrap: Str) -> Text {
+  tab.paste(box, "{scrap} ")
+  tab.texts(css(".again .handwriting")).join(" ")
+}
+
+test "the easy scrap follows the shortest unless they're the same, and finishes its word" {
+  set_time_limit(120s)
+  tab = open_school()
+  tab.click("Start the drill")
+  for (scrap, hints) in [
+    ("trmb", "tbo trom"),
+    ("captain", "capi capta"),
+    ("tha", ""),
+    ("dr", "dea"),
+    ("depart", ""),
+    ("custome", ""),
+    ("or", "our"),
+    ("we", ""),
+    ("trom", ""),
+    ("capta", ""),
+    ("dea", ""),
+    ("our", ""),
+  ] {
+    expect hints_after(tab, scrap) == hints
+    expect tab.count(css(".outcome .done")) == if hints.is_empty() { 1 } else { 0 }
+  }
+
+  expect call(tab) == "You got 4 of 8 first time."
+}
+
+test "an easy scrap that's the whole word is left out, and one that a lesson spoils runs on" {
+  set_time_limit(120s)
+  tab = open_school([clipped_pad])
+  tab.click("Start the drill")
+  expect hints_after(tab, "req") == "rqis"
+  expect hints_after(tab, "fore") == "fem forem"
+  tab.store(:local, "notebook", `{"lessons":[{"scrap":"forem","word":"forest"}]}`)
+  expect tab.texts(css(".easy")) == ["forema"]
 }
