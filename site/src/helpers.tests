@@ -1,6 +1,8 @@
 import json
 import test_tabs { BrowserTab, css, open_blank_tab, wait }
-import ./rules/letter { compose }
+import ./rules/career { Sheet }
+import ./rules/letter { compose, tokens_of }
+import ./rules/notebook { Notebook }
 import ./rules/phrases { Day }
 import ./rules/scrap { scraps_in }
 
@@ -35,7 +37,8 @@ pub const untidy_pad = """
   """
 
 // Monday in full, but for three words that are cut off too soon.
-pub const clipped_pad = monday.replace("your", "yo").replace("requires", "req").replace("foreman", "fore")
+pub const clipped_pad =
+  monday.replace("your", "yo").replace("requires", "req").replace("foreman", "fore")
 
 pub fn teach(tab: BrowserTab, scrap: Str, word: Str) {
   tab.type("Scrap", scrap)
@@ -87,4 +90,42 @@ pub fn advice_of(tab: BrowserTab) -> (Text, Text, Text) {
     tab.texts(css(`[aria-label="She would forget"] .handwriting`)).join(" "),
     tab.texts(css(".advice dd")).join(" to "),
   )
+}
+
+// Tuesday morning, after a letter with his longest word, the longest easy scrap and a huge scrap.
+pub fn open_after_widest_letter() -> BrowserTab {
+  sheet = Sheet {
+    day: :monday,
+    tokens: tokens_of("misunderstanding corporations"),
+    scraps: scraps_in("m".repeat(980) + " congratulations"),
+    notebook: Notebook(),
+  }
+
+  tab = open_week()
+  tab.store(
+    :local,
+    "career",
+    `{"week":{"seed":2,"pace":"stride","sheets":[` + json.encode(sheet) + "]}}",
+  )
+  tab
+}
+
+// A table scrolls inside its sheet, so the page can fit the window while a column is out of sight.
+// The rows stop being cards at 769 pixels, and the wages move beside the letter at 900.
+pub fn expect_table_fits(tab: BrowserTab, rows: Int) {
+  for width in [320, 700, 769, 800, 900, 1280] {
+    tab.resize(width, 900)
+    wait(1s)
+    expect not tab.overflows_horizontally(css("html"))
+
+    heading = tab.bounding_box(css("section:has(table) > h2"))
+    (scraps, buttons) = (tab.bounding_boxes(css(".easy")), tab.bounding_boxes(css("tbody button")))
+    expect scraps.size == rows and buttons.size == rows
+    for box in scraps + buttons {
+      expect heading.x <= box.x and box.x + box.width <= heading.x + heading.width
+    }
+
+    // Each easy scrap is on one line.
+    expect scraps.all(box => 0.0 < box.height < 30.0)
+  }
 }

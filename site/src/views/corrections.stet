@@ -17,13 +17,15 @@ Correction is fields.Fields
 // `notebook` is the one that the letter was typed from.
 pub view Corrections(misreadings: [Misreading], notebook: Notebook) {
   live rows = List.filled_by(misreadings.size, at => correction(at, misreadings[at], notebook))
+
+  // A column with no width takes 120 pixels or more, and they all have to fit in 690.
   live columns = [
-    data_table.column("said", "He said", width: 150),
+    data_table.column("said", "He said", width: 130),
     data_table.column("wrote", "You wrote"),
-    data_table.column("typed", "She typed", width: 170),
-    data_table.column("shortest", "Shortest"),
+    data_table.column("typed", "She typed"),
+    data_table.column("shortest", "Shortest", width: 90),
     data_table.column("easy", "Easy"),
-    data_table.column("lesson", "Keep yours?", sortable: false, has_data: false),
+    data_table.column("lesson", "Keep yours?", sortable: false, width: 100, has_data: false),
   ]
   live table = data_table.table(@rows, row => row.id, @columns, is_paged: false)
 

@@ -1,5 +1,8 @@
 import test_tabs { css }
-import ../helpers { clipped_pad, monday, open_week, take_letter, teach, untidy_pad, vowelless_pads }
+import ../helpers {
+  clipped_pad, expect_table_fits, monday, open_after_widest_letter, open_week, take_letter, teach,
+  untidy_pad, vowelless_pads,
+}
 
 with test_tabs
 
@@ -112,4 +115,18 @@ test "an easy scrap is brought up to date when a lesson spoils it, or is forgott
   expect tab.texts(css(".easy"))
     == ["your now no easy scrap", "none now requires", "forem now forema"]
   expect tab.texts(css(".easy del")) == ["your", "none", "forem"]
+}
+
+test "every easy scrap and button under a letter is in sight, from 320 pixels wide" {
+  set_time_limit(120s)
+  tab = open_week()
+  take_letter(tab, vowelless_pads[0])
+  expect_table_fits(tab, 7)
+}
+
+test "they're in sight with the longest words and scraps too" {
+  set_time_limit(120s)
+  tab = open_after_widest_letter()
+  tab.click("Read Monday's letter")
+  expect_table_fits(tab, 2)
 }

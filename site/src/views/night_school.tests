@@ -2,7 +2,8 @@ import json
 import random
 import test_tabs { BrowserTab, css, open_tab, role, wait }
 import ../helpers {
-  advice_of, old_week, open_school, open_week, slip_rows, take_letter, teach, vowelless_pads,
+  advice_of, expect_table_fits, old_week, open_after_widest_letter, open_school, open_week,
+  slip_rows, take_letter, teach, vowelless_pads,
 }
 import ../rules/ledger { Jotting }
 import ../rules/letter { compose }
@@ -212,6 +213,18 @@ test "it fits from 320 pixels wide, even with the longest scraps" {
   expect not tab.overflows_horizontally(css("html"))
   tab.click("Back to work")
   expect not tab.overflows_horizontally(css("html"))
+}
+
+test "every slip's easy scrap and button is in sight, from 320 pixels wide" {
+  set_time_limit(120s)
+  expect_table_fits(open_school(), 8)
+}
+
+test "they're in sight with the longest words and scraps too" {
+  set_time_limit(120s)
+  tab = open_after_widest_letter()
+  tab.click("Night school")
+  expect_table_fits(tab, 2)
 }
 
 // Ten long letters, in which every word is misread from a scrap of its own.
