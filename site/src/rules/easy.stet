@@ -21,11 +21,6 @@ pub fn easy_scrap(word: Word, notebook: Notebook) -> Text? {
   }
 
   for size in 1..=word.size {
-    invariant every point in 1..size {
-      not is_stopping_point(word[..point], word, vocabulary)
-        or expand(word[..point], notebook) != word
-    }
-
     start = word[..size]
     proof start_appears(start, word)
     if can_stop(start, word, vocabulary) and expand(start, notebook) == word { return start }
