@@ -1,5 +1,5 @@
 import json
-import test_tabs { BrowserTab, css, open_blank_tab, wait }
+import test_tabs { BoundingBox, BrowserTab, css, open_blank_tab, wait }
 import ./rules/career { Sheet }
 import ./rules/letter { compose, tokens_of }
 import ./rules/notebook { Notebook }
@@ -128,4 +128,12 @@ pub fn expect_table_fits(tab: BrowserTab, rows: Int) {
     // Each easy scrap is on one line.
     expect scraps.all(box => 0.0 < box.height < 30.0)
   }
+}
+
+// Layout is in fractions of a pixel, and a word's box has up to 4 that are blank on each side.
+pub fn is_inside(inner: BoundingBox, outer: BoundingBox) -> Bool {
+  inner.x > outer.x - 4.0
+    and inner.y > outer.y - 1.0
+    and inner.x + inner.width < outer.x + outer.width + 4.0
+    and inner.y + inner.height < outer.y + outer.height + 1.0
 }

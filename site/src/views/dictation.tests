@@ -1,6 +1,6 @@
 import json
 import test_tabs { BoundingBox, BrowserTab, css, open_tab, role, wait }
-import ../helpers { monday, open_week, take_letter }
+import ../helpers { is_inside, monday, open_week, take_letter }
 import ../rules/career { Sheet }
 import ../rules/letter { compose }
 import ../rules/notebook { Notebook }
@@ -241,14 +241,6 @@ fn expect_words_stay_in_sight(seed: Int, pace: Pace, width: Int, height: Int) {
     wait(250ms)
     now += 250
   }
-}
-
-// Layout is in fractions of a pixel, and a word's box has up to 4 that are blank on each side.
-fn is_inside(inner: BoundingBox, outer: BoundingBox) -> Bool {
-  inner.x > outer.x - 4.0
-    and inner.y > outer.y - 1.0
-    and inner.x + inner.width < outer.x + outer.width + 4.0
-    and inner.y + inner.height < outer.y + outer.height + 1.0
 }
 
 test "each word stays in the bubble for its seven seconds on the narrowest phone" {

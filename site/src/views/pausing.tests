@@ -1,0 +1,76 @@
+// Pausing a dictation and carrying on. These need a real layout, so most of them run in Chromium.
+import test_tabs { BoundingBox, BrowserTab, css, wait }
+import ../helpers { is_inside, monday, open_week }
+import ../rules/letter { compose }
+import ../rules/scrap { scraps_in }
+import ../rules/timetable { Timetable }
+
+with test_tabs
+
+// Monday's dictation, four seconds in.
+fn start_monday(width: Int, height: Int) -> BrowserTab {
+  tab = open_week()
+  tab.resize(width, height)
+  tab.set_frame_rate(4)
+  tab.click("Take the letter")
+  wait(4s)
+  tab
+}
+
+// Unlike `type`, this leaves the focus, the player's place and the scrolling to the page.
+fn write(tab: BrowserTab, text: Str) {
+  for c in text.chars {
+    tab.press(if c == ' ' { "space" } else { "{c}" })
+  }
+}
+
+fn window_of(width: Int, height: Int) -> BoundingBox {
+  BoundingBox { x: 0.0, y: 0.0, width: F64(width), height: F64(height) }
+}
+
+fn expect_words_in_sight(tab: BrowserTab, window: BoundingBox) {
+  pad = tab.bounding_box("Your pad")
+  expect tab.bounding_boxes(css(".word"))
+    .all(word => { is_inside(word, window) and not word.overlaps(pad) })
+}
+
+fn expect_full_pay(tab: BrowserTab) {
+  tab.click("Skip to the end")
+  expect tab.is_visible("29 of 29 words right") and tab.texts(css(".total dd")) == ["$0.58"]
+}
+
+test "after a pause in a short window, the rest of the letter can be taken with no scrolling" {
+  set_time_limit(120s)
+  (width, height) = each((740, 340), (844, 390), (568, 320), (320, 320))
+  window = window_of(width, height)
+  tab = start_monday(width, height)
+  write(tab, "dear captain ")
+  if each("keys", "touch") == "keys" {
+    tab.press("escape")
+    tab.press("enter")
+  } else {
+    tab.tap(css(".bubble"))
+    wait(1s)
+    tab.tap("Carry on")
+  }
+
+  expect_words_in_sight(tab, window)
+  expect is_inside(BoundingBox { ..tab.bounding_box("Your pad"), height: 28.0 }, window)
+
+  timetable = Timetable(compose(2, :monday), 60)
+  words = scraps_in(monday)
+  var now = 4000
+  for at in 2..words.size {
+    // The page's clock loses a frame or so at each start.
+    while timetable.spoken(now - 750) <= at {
+      wait(500ms)
+      now += 500
+    }
+
+    write(tab, "{words[at]} ")
+    expect_words_in_sight(tab, window)
+  }
+
+  tab.press("enter")
+  expect_full_pay(tab)
+}
