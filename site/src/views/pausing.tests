@@ -29,9 +29,22 @@ fn window_of(width: Int, height: Int) -> BoundingBox {
 }
 
 fn expect_words_in_sight(tab: BrowserTab, window: BoundingBox) {
-  pad = tab.bounding_box("Your pad")
-  expect tab.bounding_boxes(css(".word"))
-    .all(word => { is_inside(word, window) and not word.overlaps(pad) })
+  (words, pad) = (tab.bounding_boxes(css(".word")), tab.bounding_box("Your pad"))
+  expect words.filter(word => not is_inside(word, window) or word.overlaps(pad)) == []
+}
+
+type Interruption = escape_key | tab_key | pause_button | tap_on_bubble | click_on_title
+
+fn pause(tab: BrowserTab, interruption: Interruption) {
+  match interruption {
+    :escape_key => tab.press("escape")
+    :tab_key => tab.press("tab")
+    :pause_button => tab.click("Pause")
+    :tap_on_bubble => tab.tap(css(".bubble"))
+    :click_on_title => tab.click(css("h1"))
+  }
+
+  expect tab.is_disabled("Your pad")
 }
 
 fn expect_full_pay(tab: BrowserTab) {
@@ -67,10 +80,35 @@ test "after a pause in a short window, the rest of the letter can be taken with 
       now += 500
     }
 
-    write(tab, "{words[at]} ")
+    tab.paste("Your pad", "{words[at]} ")
     expect_words_in_sight(tab, window)
   }
 
   tab.press("enter")
   expect_full_pay(tab)
+}
+
+// The widths are those on each side of a change in the layout, where his bubble is at its largest.
+test "his words and the pad are in sight on carrying on, wherever the page was scrolled" {
+  set_time_limit(120s)
+  width = each(320, 401, 700, 701, 1099, 1100)
+  tab = start_monday(width, 320)
+  for height in [320, 360, 400, 440, 480, 560] {
+    window = window_of(width, height)
+    for interruption in Interruption.all {
+      pause(tab, interruption)
+      tab.resize(width, height)
+      if interruption == :escape_key { tab.scroll_by(css(".stage"), 0.0, -1000.0) }
+      if interruption == :tab_key { tab.scroll_by(css(".pad footer"), 0.0, 1000.0) }
+      tab.press("enter")
+      expect_words_in_sight(tab, window)
+      expect is_inside(tab.bounding_box("Your pad"), window)
+    }
+
+    // Nor does reaching for the buttons under the pad hide his words.
+    tab.press("enter")
+    tab.scroll_by(css(".pad footer"), 0.0, 1000.0)
+    expect_words_in_sight(tab, window)
+    expect is_inside(tab.bounding_box("Pause"), window)
+  }
 }
