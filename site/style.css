@@ -35,6 +35,9 @@ body { background: none; }
   background: none;
 }
 
+/* A dictation needs all of a short window, as dictation.css explains. */
+@media (max-height: 480px) { .office:has(.speech) { padding-bottom: 6px; } }
+
 /* The look's grays are too cold for this paper. */
 .office { --secondary: #e9dfc3; --muted: #f1e9d2; --accent: #f1e9d2; --border: var(--rule); }
 

@@ -68,3 +68,10 @@ progress { flex: 1; min-width: 0; }
   .speech { font-size: 1.1em; }
   textarea { --line: 1.8rem; height: calc(var(--line) * 3); font-size: 1.2rem; }
 }
+
+/* His bubble and all that's under the drawing have to fit the window together, so that no scrolling
+   can hide his words. The largest bubble and the rest of the sheet take 248 pixels. */
+@media (max-height: 480px) {
+  .pad { gap: 6px; padding-bottom: 8px; }
+  textarea { min-height: var(--line); max-height: calc(100svh - 248px); }
+}

@@ -61,6 +61,12 @@ pub view Dictation(assignment: Assignment) {
     if @spoken > 0 { sound.mumble(assignment.tokens[@spoken - 1].word) }
   }
 
+  // The focus alone might show only a sliver of the pad.
+  fn carry_on() {
+    @is_paused = false
+    Window.scroll_into_view("pad")
+  }
+
   // Someone who's behind may press Enter for a new paragraph, so it only ends a finished letter.
   fn press_enter(event: KeyEvent) {
     if @spoken < assignment.tokens.size { return }
@@ -89,6 +95,7 @@ pub view Dictation(assignment: Assignment) {
     <div class="page">
       // Leaving the pad pauses, so that no keys are lost to another window or a stray click.
       <textarea
+        id="pad"
         class="handwriting"
         aria-label="Your pad"
         value={@pad}
@@ -105,7 +112,7 @@ pub view Dictation(assignment: Assignment) {
         on.keydown.enter={press_enter(event)}
       ></textarea>
       if @is_paused {
-        <button class="primary resume" autofocus on.click={@is_paused = false}>
+        <button class="primary resume" autofocus on.click={carry_on()}>
           <Icon name={icons.play}/>"Carry on"
         </button>
       }
