@@ -13,8 +13,9 @@ pub const monday = """
   """
 
 // It's muted, since a test that makes a sound has to run in Chromium, which is slower.
-pub fn open_week() -> BrowserTab {
+pub fn open_week(has_touch_screen: Bool = false) -> BrowserTab {
   tab = open_blank_tab()
+  if has_touch_screen { tab.add_touch_screen() }
   tab.store(:local, "career", `{"week":{"seed":2,"pace":"stride","sheets":[]}}`)
   tab.store(:local, "muted", "true")
   tab.visit("/")

@@ -70,8 +70,9 @@ progress { flex: 1; min-width: 0; }
 }
 
 /* His bubble and all that's under the drawing have to fit the window together, so that no scrolling
-   can hide his words. The largest bubble and the rest of the sheet take 248 pixels. */
+   can hide his words. The largest bubble and the rest of the sheet take 260 pixels, with the taller
+   buttons of a touch screen. */
 @media (max-height: 480px) {
   .pad { gap: 6px; padding-bottom: 8px; }
-  textarea { min-height: var(--line); max-height: calc(100svh - 248px); }
+  textarea { min-height: var(--line); max-height: calc(100svh - 260px); }
 }

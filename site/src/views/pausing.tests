@@ -8,8 +8,8 @@ import ../rules/timetable { Timetable }
 with test_tabs
 
 // Monday's dictation, four seconds in.
-fn start_monday(width: Int, height: Int) -> BrowserTab {
-  tab = open_week()
+fn start_monday(width: Int, height: Int, has_touch_screen: Bool = false) -> BrowserTab {
+  tab = open_week(has_touch_screen)
   tab.resize(width, height)
   tab.set_frame_rate(4)
   tab.click("Take the letter")
@@ -92,7 +92,7 @@ test "after a pause in a short window, the rest of the letter can be taken with 
 test "his words and the pad are in sight on carrying on, wherever the page was scrolled" {
   set_time_limit(120s)
   width = each(320, 401, 700, 701, 1099, 1100)
-  tab = start_monday(width, 320)
+  tab = start_monday(width, 320, has_touch_screen: true)
   for height in [320, 360, 400, 440, 480, 560] {
     window = window_of(width, height)
     for interruption in Interruption.all {
@@ -109,6 +109,7 @@ test "his words and the pad are in sight on carrying on, wherever the page was s
     tab.press("enter")
     tab.scroll_by(css(".pad footer"), 0.0, 1000.0)
     expect_words_in_sight(tab, window)
+    expect is_inside(tab.bounding_box(css(".bubble")), window)
     expect is_inside(tab.bounding_box("Pause"), window)
   }
 }
