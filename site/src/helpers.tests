@@ -138,3 +138,26 @@ pub fn is_inside(inner: BoundingBox, outer: BoundingBox) -> Bool {
     and inner.x + inner.width < outer.x + outer.width + 4.0
     and inner.y + inner.height < outer.y + outer.height + 1.0
 }
+
+pub type Pointer = mouse | finger
+
+// Presses a point of the window, whatever has come to be there.
+pub fn press_at(tab: BrowserTab, point: (F64, F64), pointer: Pointer) {
+  page = tab.bounding_box(css("html"))
+  (x, y) = (point.0 - page.x, point.1 - page.y)
+  match pointer {
+    :mouse => {
+      tab.point_at(css("html"), x, y)
+      tab.pointer_down()
+      tab.pointer_up()
+    }
+    :finger => {
+      tab.finger_down(css("html"), x, y)
+      tab.finger_up()
+    }
+  }
+}
+
+pub fn middle_of(box: BoundingBox) -> (F64, F64) {
+  (box.x + box.width / 2.0, box.y + box.height / 2.0)
+}

@@ -1,6 +1,6 @@
 // Pausing a dictation and carrying on. These need a real layout, so most of them run in Chromium.
 import test_tabs { BoundingBox, BrowserTab, css, wait }
-import ../helpers { is_inside, monday, open_week }
+import ../helpers { Pointer, is_inside, middle_of, monday, open_week, press_at }
 import ../rules/letter { compose }
 import ../rules/scrap { scraps_in }
 import ../rules/timetable { Timetable }
@@ -112,4 +112,48 @@ test "his words and the pad are in sight on carrying on, wherever the page was s
     expect is_inside(tab.bounding_box(css(".bubble")), window)
     expect is_inside(tab.bounding_box("Pause"), window)
   }
+}
+
+// Monday in full, as a player would write it.
+const monday_pad = scraps_in(monday).map(scrap => Text(scrap)).join(" ")
+
+test "a double click or tap on Carry on leaves the pad as it was" {
+  set_time_limit(120s)
+  (width, height) = each((390, 844), (1280, 900))
+  pointer = each(Pointer.mouse, Pointer.finger)
+  tab = start_monday(width, height, has_touch_screen: pointer == :finger)
+  rest = monday_pad.find_bytes("every") else panic("it's in the letter")
+  tab.paste("Your pad", monday_pad[..rest])
+  tab.press("escape")
+  if pointer == :mouse {
+    tab.double_click("Carry on")
+  } else {
+    button = middle_of(tab.bounding_box("Carry on"))
+    press_at(tab, button, :finger)
+    wait(150ms)
+    press_at(tab, button, :finger)
+  }
+
+  write(tab, "every ")
+  wait(40s)
+  tab.paste("Your pad", monday_pad[rest + 6..])
+  expect tab.value("Your pad") == monday_pad
+  tab.press("enter")
+  expect_full_pay(tab)
+}
+
+test "a double click on Carry on keeps the player's place, and a later click moves it" {
+  tab = start_monday(1280, 900)
+  write(tab, "dear babcock")
+  for _ in "babcock".chars { tab.press("left") }
+  tab.press("escape")
+  tab.double_click("Carry on")
+  write(tab, "captain ")
+  expect tab.value("Your pad") == "dear captain babcock"
+
+  wait(1s)
+  pad = tab.bounding_box("Your pad")
+  press_at(tab, (pad.x + 42.0, pad.y + 18.0), :mouse)
+  write(tab, "my ")
+  expect tab.value("Your pad") == "my dear captain babcock"
 }
