@@ -157,3 +157,75 @@ test "a double click on Carry on keeps the player's place, and a later click mov
   write(tab, "my ")
   expect tab.value("Your pad") == "my dear captain babcock"
 }
+
+type Resumption = key(Text) | held_key(Text) | presses(Pointer, count: Int, gap: Duration)
+
+const resumptions: List<Resumption> = [
+  :key("enter"),
+  :key("space"),
+  :presses(:mouse, 1, 0ms),
+  :presses(:mouse, 2, 450ms),
+  :presses(:mouse, 3, 100ms),
+  :presses(:finger, 1, 0ms),
+  :presses(:finger, 2, 150ms),
+  :held_key("space"),
+  :held_key("enter"),
+]
+
+// A pointer goes for the button's foot, which is the first part to be left behind if the page
+// scrolls. It wanders a little between presses.
+fn resume(tab: BrowserTab, resumption: Resumption) {
+  match resumption {
+    :key(key) => tab.press(key)
+    :held_key(key) => {
+      tab.key_down(key)
+      for _ in 0..2 { tab.key_repeat(key) }
+      tab.key_up(key)
+    }
+    :presses(pointer, count, gap) => {
+      button = tab.bounding_box("Carry on")
+      for at in 0..count {
+        if at > 0 { wait(gap) }
+        press_at(tab, (button.x + 4.0 - 6.0 * F64(at), button.y + button.height - 4.0), pointer)
+      }
+    }
+  }
+}
+
+test "however the player carries on, the pad and their place in it are as they were" {
+  set_time_limit(120s)
+  (width, height) = each((320, 320), (1280, 900))
+  (before, selected, after) =
+    each(("dear captain babcock i understand", "", ""), ("dear captain babcock ", "i", " un"))
+  tab = start_monday(width, height)
+  tab.paste("Your pad", before + after)
+  for _ in after.chars { tab.press("left") }
+  for at, resumption in resumptions {
+    write(tab, selected)
+    for _ in selected.chars { tab.press("shift+left") }
+    pause(tab, Interruption.all[at % Interruption.all.size])
+    wait(600ms)
+    resume(tab, resumption)
+    write(tab, "x")
+    expect (resumption, tab.value("Your pad")) == (resumption, "{before}x{after}")
+    tab.press("backspace")
+    wait(600ms)
+  }
+}
+
+test "however the player carries on, a finished letter isn't handed in" {
+  set_time_limit(120s)
+  tab = start_monday(320, 320)
+  tab.paste("Your pad", monday_pad)
+  wait(39s)
+  for resumption in resumptions {
+    expect tab.is_visible("Hand it in")
+    pause(tab, :escape_key)
+    wait(600ms)
+    resume(tab, resumption)
+    expect tab.is_focused("Your pad") and tab.value("Your pad") == monday_pad
+  }
+
+  tab.press("enter")
+  expect_full_pay(tab)
+}
