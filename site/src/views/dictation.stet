@@ -16,10 +16,13 @@ const longest_frame_ms = 250.0
 
 const pad_room = 1000
 
+const double_click_time = 500ms
+
 pub view Dictation(assignment: Assignment) {
   var elapsed_ms = 0.0
   var pad = ""
   var is_paused = false
+  var shield: (F64, F64)? = none
 
   live timetable = Timetable(assignment.tokens, assignment.speed)
   live now = @elapsed_ms.to_int() else panic("the clock isn't a number")
@@ -61,10 +64,21 @@ pub view Dictation(assignment: Assignment) {
     if @spoken > 0 { sound.mumble(assignment.tokens[@spoken - 1].word) }
   }
 
-  // The focus alone might show only a sliver of the pad.
-  fn carry_on() {
+  fn carry_on(event: PointerEvent) {
     @is_paused = false
+
+    // The focus alone might show only a sliver of the pad.
     Window.scroll_into_view("pad")
+    if event.click_count > 0 { raise_shield(event.client_x, event.client_y) }
+  }
+
+  // The rest of a double click would fall on the pad, or on whatever has scrolled to that point.
+  action raise_shield(x: F64, y: F64) {
+    restart if running
+
+    @shield = (x, y)
+    await sleep(double_click_time)
+    @shield = none
   }
 
   // Someone who's behind may press Enter for a new paragraph, so it only ends a finished letter.
@@ -112,9 +126,11 @@ pub view Dictation(assignment: Assignment) {
         on.keydown.enter={press_enter(event)}
       ></textarea>
       if @is_paused {
-        <button class="primary resume" autofocus on.click={carry_on()}>
+        <button class="primary resume" autofocus on.click={carry_on(event)}>
           <Icon name={icons.play}/>"Carry on"
         </button>
+      } else if @shield is some((x, y)) {
+        <div class="shield" style.left="{x}px" style.top="{y}px" on.mousedown={event.prevent_default()}></div>
       }
     </div>
     <footer>
