@@ -83,6 +83,12 @@ pub view Dictation(assignment: Assignment) {
 
   // Someone who's behind may press Enter for a new paragraph, so it only ends a finished letter.
   fn press_enter(event: KeyEvent) {
+    // The key may still be down from "Carry on".
+    if event.repeat {
+      event.prevent_default()
+      return
+    }
+
     if @spoken < assignment.tokens.size { return }
     if not is_all_written(assignment.tokens, scraps_in(@pad), assignment.notebook) { return }
     event.prevent_default()
