@@ -1,5 +1,5 @@
 // Pausing a dictation and carrying on. These need a real layout, so most of them run in Chromium.
-import test_tabs { BoundingBox, BrowserTab, css, wait }
+import test_tabs { BoundingBox, BrowserTab, becomes_true, css, role, wait }
 import ../helpers { Pointer, is_inside, middle_of, monday, open_week, press_at }
 import ../rules/letter { compose }
 import ../rules/scrap { scraps_in }
@@ -227,5 +227,26 @@ test "however the player carries on, a finished letter isn't handed in" {
   }
 
   tab.press("enter")
+  expect_full_pay(tab)
+}
+
+test "a click that's aimed at Pause as he finishes still pauses" {
+  set_time_limit(120s)
+  tab = start_monday(each(320, 390, 1280), 844)
+  rest = monday_pad.find_bytes("modest") else panic("it's in the letter")
+  tab.paste("Your pad", monday_pad[..rest])
+  wait(38s)
+  button = middle_of(tab.bounding_box("Pause"))
+  tab.hover("Pause")
+  expect becomes_true(2s, () => tab.is_visible(role(:timer)))
+  wait(200ms)
+  press_at(tab, button, :mouse)
+  wait(1m)
+  expect tab.is_visible("Carry on")
+  expect tab.stored(:local, "career") == `{"week":{"seed":2,"pace":"stride","sheets":[]}}`
+
+  tab.click("Carry on")
+  tab.paste("Your pad", monday_pad[rest..])
+  tab.click("Hand it in")
   expect_full_pay(tab)
 }
