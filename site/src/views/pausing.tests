@@ -250,3 +250,45 @@ test "a click that's aimed at Pause as he finishes still pauses" {
   tab.click("Hand it in")
   expect_full_pay(tab)
 }
+
+// Where "Pause" is in each of a range of windows. All that's beside it has to be whole and apart.
+fn places_of_pause(tab: BrowserTab) -> List<BoundingBox> {
+  [305, 320, 361, 401, 460, 701, 1280].map(width => {
+    tab.resize(width, 844)
+    expect not tab.overflows_horizontally(css("html, .pad footer, .pad footer > *"))
+    boxes = tab.bounding_boxes(css(".pad footer > *"))
+    expect boxes.all(box => boxes.count(other => other.overlaps(box)) <= 1)
+    tab.bounding_box("Pause")
+  })
+}
+
+// 305 pixels is what a scrollbar leaves of 320.
+test "Pause stays where it is from his first word to the last second, and nothing crowds it" {
+  set_time_limit(120s)
+  tab = start_monday(1280, 844, has_touch_screen: each(false, true))
+  places = places_of_pause(tab)
+  for (time, last_call) in [(19s, ""), (19s, ""), (1250ms, "7 s left"), (6s, "1 s left")] {
+    wait(time)
+    expect tab.texts(role(:timer)).join("") == last_call
+    expect tab.is_visible("Hand it in") == not last_call.is_empty()
+    expect places_of_pause(tab) == places and tab.is_enabled("Pause")
+  }
+}
+
+test "every way to pause works until the pad is taken, and none of them hands it in" {
+  set_time_limit(120s)
+  tab = start_monday(320, 320)
+  tab.paste("Your pad", monday_pad)
+  wait(39s)
+  for interruption in Interruption.all.reversed() {
+    wait(1s)
+    time_left = tab.texts(role(:timer))
+    pause(tab, interruption)
+    wait(8s)
+    tab.press("enter")
+    expect tab.texts(role(:timer)) == time_left and tab.value("Your pad") == monday_pad
+  }
+
+  wait(4s)
+  expect_full_pay(tab)
+}
