@@ -59,11 +59,21 @@ textarea {
 .shield { position: fixed; width: 80px; height: 80px; translate: -50% -50%; touch-action: manipulation; }
 footer { display: flex; align-items: center; gap: 14px; }
 progress { flex: 1; min-width: 0; }
-.lag, .last-call { min-width: 8em; text-align: right; font-variant-numeric: tabular-nums; }
-.last-call { color: var(--red-pencil); font-weight: bold; }
+footer button { flex: none; }
+.lag, .last-call { text-align: right; font-variant-numeric: tabular-nums; }
+.lag { min-width: 8em; }
+.last-call { color: var(--red-pencil); font-weight: bold; white-space: nowrap; }
 
 @media (max-width: 1099px) { .speech { --lines: 3; } }
-@media (max-width: 400px) { .speech { --lines: 4; } }
+
+@media (max-width: 400px) {
+  .speech { --lines: 4; }
+  footer { justify-content: space-between; gap: 6px; }
+  footer button { padding-inline: 8px; }
+
+  /* Once the bar is full, "Hand it in" needs its room. */
+  footer:has(.last-call) progress { display: none; }
+}
 
 @media (max-width: 700px) {
   .speech { font-size: 1.1em; }

@@ -142,14 +142,15 @@ pub view Dictation(assignment: Assignment) {
     <footer>
       <progress aria-label="Words dictated" max={assignment.tokens.size} value={@spoken}></progress>
       if @has_finished {
-        <p class="last-call" role="timer">"{@timetable.time_left(@now).ceil_div(1000)} s left"</p>
         <button class="primary" on.click={game.hand_in(@pad)}>"Hand it in"</button>
+        <p class="last-call" role="timer">"{@timetable.time_left(@now).ceil_div(1000)} s left"</p>
       } else {
         <p class="lag">{describe_lag(@spoken - @covered)}</p>
-        <button disabled={@is_paused} aria-keyshortcuts="Escape" on.click={@is_paused = true}>
-          <Icon name={icons.pause}/>"Pause"
-        </button>
       }
+      // This comes last, so that it stays where it is when he finishes.
+      <button disabled={@is_paused} aria-keyshortcuts="Escape" on.click={@is_paused = true}>
+        <Icon name={icons.pause}/>"Pause"
+      </button>
     </footer>
   </section>
 }
