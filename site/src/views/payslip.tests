@@ -1,6 +1,8 @@
 import json
-import test_tabs { BrowserTab, css, role }
-import ../helpers { open_week, take_letter, teach, untidy_pad }
+import test_tabs { BrowserTab, css, role, wait }
+import ../helpers {
+  middle_of, old_week, open_week, press_at, take_letter, teach, untidy_pad, vowelless_pads,
+}
 import ../rules/letter { compose, tokens_of }
 import ../rules/notebook { Notebook }
 import ../rules/scrap { scraps_in }
@@ -114,7 +116,7 @@ test "a second tab's Friday letter changes neither the week's pay nor the record
   second.set_frame_rate(10)
   first.click("Take the letter")
   first.paste("Your pad", "dear")
-  test_tabs.wait(1s)
+  wait(1s)
   take_letter(second, "dea")
   second.click("Collect your pay")
   expect second.texts(css(".total")) == ["Total $0.18"]
@@ -204,4 +206,31 @@ test "his look at a payslip goes by the week's words, and not by the average of 
   saved = `{"week":{"seed":2,"pace":"stride","sheets":` + json.encode(sheets) + "}}"
   tab.store(:local, "career", saved)
   expect his_look(tab) == look
+}
+
+// A week that has Monday's and Tuesday's vowelless pads, and then blank ones.
+fn career_after(days: Int) -> Text {
+  "\{\"week\":{old_week(vowelless_pads + List.filled(days - 2, Text("")))}}"
+}
+
+test "a second tap on Collect your pay doesn't throw the payslip away" {
+  set_time_limit(120s)
+  tab = open_week(has_touch_screen: true)
+  tab.store(:local, "career", career_after(4))
+  tab.resize(390, 844)
+  tab.set_frame_rate(4)
+  take_letter(tab, " ")
+  tab.scroll_by(css(".letter"), 0.0, middle_of(tab.bounding_box("Collect your pay")).1 - 705.0)
+  tab.tap("Collect your pay")
+
+  button = middle_of(tab.bounding_box("Work another week"))
+  for gap in [700ms, 800ms] {
+    wait(gap)
+    press_at(tab, button, :finger)
+    expect tab.texts(css(".total")) == ["Total $1.10"] and tab.count(role(:tab)) == 5
+  }
+
+  wait(1s)
+  press_at(tab, button, :finger)
+  expect tab.is_visible("Start the week") and tab.texts(css(".best")) == ["Best week: $1.10"]
 }
