@@ -234,3 +234,45 @@ test "a second tap on Collect your pay doesn't throw the payslip away" {
   press_at(tab, button, :finger)
   expect tab.is_visible("Start the week") and tab.texts(css(".best")) == ["Best week: $1.10"]
 }
+
+type Arrival = collected | reloaded | from_night_school | filed_elsewhere | replaced | refused
+
+test "however a payslip comes up, it can't be left for two seconds" {
+  set_time_limit(120s)
+  arrival = Arrival.all[each(0..Arrival.all.size)]
+  tab = open_week()
+  tab.store(
+    :local,
+    "career",
+    career_after(if arrival is :collected | :filed_elsewhere { 4 } else { 5 }),
+  )
+  wait(1m)
+  other_week = career_after(5).replace(`"seed":2`, `"seed":3`)
+  match arrival {
+    :collected => {
+      take_letter(tab, " ")
+      tab.click("Collect your pay")
+    }
+    :reloaded => tab.reload()
+    :from_night_school => {
+      tab.click("Night school")
+      tab.click("Back to work")
+    }
+    :filed_elsewhere => tab.store(:local, "career", career_after(5))
+    :replaced => tab.store(:local, "career", other_week)
+
+    // This tab slept through a whole week in another, and hears of it only as it tries to leave.
+    :refused => {
+      tab.store(:local, "career", other_week, is_heard: false)
+      tab.click("Work another week")
+    }
+  }
+
+  expect tab.is_disabled("Work another week")
+  wait(1900ms)
+  expect tab.is_disabled("Work another week")
+  wait(200ms)
+  expect tab.is_enabled("Work another week")
+  tab.click("Work another week")
+  expect tab.is_visible("Start the week")
+}
