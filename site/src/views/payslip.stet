@@ -10,6 +10,9 @@ import ../scene/stage { Stage }
 import ./finished { mood_for }
 import ./typed_letter { TypedLetter }
 
+// "Work another week" may come up under a finger that's still tapping the last screen's button.
+const settling_time = 2s
+
 data Shift { day: Text, right: Text, stamp: Text, pay: Text }
 Shift is fields.Fields
 
@@ -24,6 +27,8 @@ fn shift_for(sheet: Sheet) -> Shift {
 }
 
 pub view Payslip(week: Week) {
+  var can_leave = false
+
   live cents = week.daily_cents().sum()
   live best = game.career.best_cents(week.pace) else @cents
   live grade = tally(week.sheets.flat_map(sheet => sheet.entries())).grade()
@@ -34,6 +39,15 @@ pub view Payslip(week: Week) {
     data_table.column("pay", "Pay", sortable: false, numeric: true),
   ]
   live table = data_table.table(week.sheets.map(shift_for), shift => shift.day, @columns)
+
+  // Another tab can put a different week's payslip in this one's place.
+  task settle {
+    restart on week
+
+    @can_leave = false
+    await sleep(settling_time)
+    @can_leave = true
+  }
 
   <div class="spread">
     <div class="column">
@@ -57,7 +71,9 @@ pub view Payslip(week: Week) {
             "Your best week at a {week.pace.name} paid {dollars(@best)}."
           }
         </p>
-        <button class="primary large" on.click={game.leave_week(week)}>"Work another week"</button>
+        <button class="primary large" disabled={not @can_leave} on.click={game.leave_week(week)}>
+          "Work another week"
+        </button>
         <p class="caution">"Another week clears these five letters."</p>
       </section>
     </div>
