@@ -276,3 +276,24 @@ test "however a payslip comes up, it can't be left for two seconds" {
   tab.click("Work another week")
   expect tab.is_visible("Start the week")
 }
+
+// The table scrolls inside its sheet, so the page can fit the window while a column is cut off.
+fn expect_payslip_is_whole(tab: BrowserTab) {
+  heading = tab.bounding_box(css("h2"))
+  cells = tab.bounding_boxes(css("th, td"))
+  expect cells.size == 24
+  expect cells.filter(
+    cell => cell.x < heading.x - 0.5 or cell.x + cell.width > heading.x + heading.width + 0.5
+  ) == []
+  expect not tab.overflows_horizontally(css("html, th, td, div:has(> table)"))
+}
+
+test "the payslip's pay isn't cut off on a narrow phone" {
+  tab = open_week()
+  tab.resize(320, 700)
+  tab.store(:local, "career", career_after(5))
+  wait(1s)
+  expect tab.texts(css("tbody tr"))[..2]
+    == ["Mon 22 of 29 Sent anyway $0.48", "Tue 27 of 32 Sent anyway $0.62"]
+  expect_payslip_is_whole(tab)
+}
