@@ -6,6 +6,7 @@ import ../helpers {
 import ../rules/letter { compose, tokens_of }
 import ../rules/notebook { Notebook }
 import ../rules/scrap { scraps_in }
+import ../rules/tally { Grade }
 
 with test_tabs
 
@@ -296,4 +297,27 @@ test "the payslip's pay isn't cut off on a narrow phone" {
   expect tab.texts(css("tbody tr"))[..2]
     == ["Mon 22 of 29 Sent anyway $0.48", "Tue 27 of 32 Sent anyway $0.62"]
   expect_payslip_is_whole(tab)
+}
+
+// Each column is as wide as its widest cell. So this has every verdict, and more words and pay than
+// any real letter. 305 pixels is what a scrollbar leaves of 320, and a touch screen has larger
+// type.
+test "every column of the payslip is whole at every width, whatever the verdicts and the pay" {
+  set_time_limit(120s)
+  counts = [(40, 40), (36, 40), (250, 400), (20, 40), (0, 40)]
+  sheets = Day.all.map(day => {
+    (right, said) = counts[Int(day)]
+    tokens = tokens_of("the ".repeat(said))
+    Sheet { day, tokens, scraps: scraps_in("t ".repeat(right)), notebook: Notebook() }
+  })
+
+  tab = open_week(has_touch_screen: each(false, true))
+  tab.store(:local, "career", json.fill(`{"week":{"seed":2,"pace":"stride","sheets":?}}`, sheets))
+  wait(1s)
+  expect tab.texts(css("td:nth-child(3)")) == Grade.all.map(grade => Text(grade.stamp))
+  expect tab.texts(css("tbody tr"))[2] == "Wed 250 of 400 Sent anyway $10.00"
+  for width in [305, 320, 340, 360, 400, 401, 460, 768, 899, 900, 1280] {
+    tab.resize(width, 700)
+    expect_payslip_is_whole(tab)
+  }
 }
