@@ -136,7 +136,12 @@ pub view Dictation(assignment: Assignment) {
           <Icon name={icons.play}/>"Carry on"
         </button>
       } else if @shield is some((x, y)) {
-        <div class="shield" style.left="{x}px" style.top="{y}px" on.mousedown={event.prevent_default()}></div>
+        <div
+          class="shield"
+          style.left="{x}px"
+          style.top="{y}px"
+          on.mousedown={event.prevent_default()}
+        ></div>
       }
     </div>
     <footer>

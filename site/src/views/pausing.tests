@@ -172,8 +172,7 @@ const resumptions: List<Resumption> = [
   :held_key("enter"),
 ]
 
-// A pointer goes for the button's foot, which is the first part to be left behind if the page
-// scrolls. It wanders a little between presses.
+// A pointer goes for the button's corner, and wanders off it between presses.
 fn resume(tab: BrowserTab, resumption: Resumption) {
   match resumption {
     :key(key) => tab.press(key)
@@ -252,6 +251,7 @@ test "a click that's aimed at Pause as he finishes still pauses" {
 }
 
 // Where "Pause" is in each of a range of windows. All that's beside it has to be whole and apart.
+// 305 pixels is what a scrollbar leaves of 320.
 fn places_of_pause(tab: BrowserTab) -> List<BoundingBox> {
   [305, 320, 361, 401, 460, 701, 1280].map(width => {
     tab.resize(width, 844)
@@ -262,7 +262,6 @@ fn places_of_pause(tab: BrowserTab) -> List<BoundingBox> {
   })
 }
 
-// 305 pixels is what a scrollbar leaves of 320.
 test "Pause stays where it is from his first word to the last second, and nothing crowds it" {
   set_time_limit(120s)
   tab = start_monday(1280, 844, has_touch_screen: each(false, true))
