@@ -91,3 +91,19 @@ test "the advice can be taken when nothing can be saved, and the unsaved letter 
   tab.click("Back to work")
   expect tab.is_visible("Tuesday: A slight delay")
 }
+
+test "a lesson that leaves a word with no scrap makes a slip that only the advice can mend" {
+  set_time_limit(120s)
+  tab = helpers.open_week()
+  take_letter(tab, "with a modest")
+  tab.click("On to Tuesday")
+  teach(tab, "a", "accounts")
+  tab.click("Night school")
+  expect slip_rows(tab) == ["a a accounts 1 2¢ no scrap works no easy scrap"]
+  expect tab.is_visible("There's nothing to drill.")
+  expect advice_of(tab) == ("", "a", "$0.04 to $0.06")
+
+  tab.click("Take the advice")
+  expect tab.is_visible("0 of 5") and slip_rows(tab) == []
+  expect tab.is_visible("No slips. She would get every word in the ledger right.")
+}

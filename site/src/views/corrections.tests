@@ -130,3 +130,20 @@ test "they're in sight with the longest words and scraps too" {
   tab.click("Read Monday's letter")
   expect_table_fits(tab, 2)
 }
+
+test "the table sorts either way by what he said, and a sorted row teaches its own scrap" {
+  set_time_limit(120s)
+  in_order: List<Text> = ["captain", "customer", "dear", "department", "our", "that", "trombones"]
+  said = css("tbody tr:has(button) > :first-child")
+  tab = open_week()
+  take_letter(tab, vowelless_pads[0])
+  tab.click(css("th button", text: "He said"))
+  expect tab.texts(said) == in_order
+  tab.click(css("th button", text: "He said"))
+  expect tab.texts(said) == in_order.reversed()
+
+  tab.click(css("tbody tr:nth-child(1 of :has(button)) button"))
+  expect tab.texts(css(".lesson")) == ["trmb = trombones no longer “tremble”"]
+  expect tab.texts(css("tbody tr:has(button)"))[0] == "trombones trmb tremble tbo trom Taught"
+  expect tab.texts(css(".total dd")) == ["$0.48"]
+}

@@ -153,6 +153,17 @@ test "Enter before the sign-off doesn't hand the letter in, even after a slip of
   expect tab.is_visible("Your pad")
 }
 
+test "an Enter that's held down makes one line break" {
+  tab = open_week()
+  tab.click("Take the letter")
+  wait(4s)
+  tab.type("Your pad", "dear")
+  tab.key_down("enter")
+  for _ in 0..2 { tab.key_repeat("enter") }
+  tab.key_up("enter")
+  expect tab.value("Your pad") == "dear\n"
+}
+
 test "a reload in the middle of a letter goes back to that day's briefing" {
   tab = open_week()
   tab.click("Take the letter")

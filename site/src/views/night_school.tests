@@ -132,6 +132,18 @@ test "teaching from a row brings the slips and their suggestions up to date" {
   expect slip_rows(tab) == slips_of_two_letters
 }
 
+test "a slip isn't taught once the advice has filled her notebook, and she says why" {
+  set_time_limit(120s)
+  tab = open_week()
+  for pad in vowelless_pads { hand_in(tab, pad) }
+  tab.click("Night school")
+  tab.click("Take the advice")
+  tab.click("Teach her w for we")
+  expect tab.is_visible("Her notebook is full. Have her forget something first.")
+  expect slip_rows(tab)
+    == ["that t the 2 10¢ ta tha", "our or or 1 3¢ our our", "we w was 1 3¢ we we"]
+}
+
 test "a lesson changes a slip's easy scrap only by giving it to another word" {
   set_time_limit(120s)
   tab = open_school()

@@ -52,6 +52,16 @@ fn expect_full_pay(tab: BrowserTab) {
   expect tab.is_visible("29 of 29 words right") and tab.texts(css(".total dd")) == ["$0.58"]
 }
 
+test "he stops in mid-stride for a pause, and Pause is greyed out" {
+  tab = open_week()
+  tab.click("Take the letter")
+  wait(4s)
+  tab.press("escape")
+  expect tab.texts(css(".bubble")) == ["Well? I haven't got all day."]
+  expect tab.name_of(role(:img)).starts_with("Mr Bellows has stopped in mid-stride.")
+  expect tab.is_disabled("Pause")
+}
+
 test "after a pause in a short window, the rest of the letter can be taken with no scrolling" {
   set_time_limit(120s)
   (width, height) = each((740, 340), (844, 390), (568, 320), (320, 320))

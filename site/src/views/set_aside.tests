@@ -51,6 +51,20 @@ test "best weeks that are set aside are named, and don't take the week with them
   expect notices(tab) == [best_weeks_notice] and tab.is_visible("Monday: The sales pitch")
 }
 
+test "the last pace is read beside a bad week, and a bad one is passed over without a notice" {
+  (saved, expected, pace) = each(
+    (
+      `{"week":7,"last_pace":"stampede","records":[{"pace":"stroll","cents":999}]}`,
+      [Text(week_notice)].list(),
+      "Stampede",
+    ),
+    (`{"last_pace":"gallop","records":[{"pace":"stroll","cents":999}]}`, [], "Stride"),
+  )
+  tab = open_with(saved, none)
+  expect notices(tab) == expected and tab.is_checked(pace)
+  expect tab.texts(css(".pace:has([aria-label=Stroll]) .best")) == ["Best week: $9.99"]
+}
+
 test "a first visit says nothing" { expect notices(open_tab("/")) == [] }
 
 type Health = absent | sound | damaged
@@ -191,6 +205,24 @@ test "a ledger that goes bad during a letter is named, though filing that letter
   expect notices(tab) == [ledger_notice]
   tab.click("Dismiss")
   expect notices(tab) == []
+}
+
+test "the notice of a ledger that went bad during a letter outlasts the next, but not a reload" {
+  set_time_limit(120s)
+  tab = helpers.open_week()
+  tab.click("Take the letter")
+  tab.paste("Your pad", "dr")
+  tab.store(:local, "career", `{"week":{"seed":2,"pace":"stride","sheets":[]},"ledger":7}`)
+  test_tabs.wait(80s)
+  expect notices(tab) == [ledger_notice]
+  tab.click("On to Tuesday")
+  take_letter(tab, "dr")
+  expect notices(tab) == [ledger_notice]
+
+  tab.reload()
+  expect notices(tab) == []
+  tab.click("Night school")
+  expect helpers.slip_rows(tab) == ["dear dr door 2 8¢ dea dea"]
 }
 
 test "a ledger is either there or named, beside any week and best weeks, and takes neither" {
