@@ -1,10 +1,5 @@
-import json
 import test_tabs { BoundingBox, BrowserTab, css, open_blank_tab, wait }
-import ./rules/career { Sheet }
-import ./rules/letter { compose, tokens_of }
-import ./rules/notebook { Notebook }
-import ./rules/phrases { Day }
-import ./rules/scrap { scraps_in }
+import ./rules/samples { saved_career, sheet_of, sheets_for }
 
 // Monday's letter in the week that `open_week` begins. It has 29 words and 204 characters, so at 60
 // words a minute he speaks from 2 s to 42.8 s, and the pad is taken at 49.8 s.
@@ -13,15 +8,23 @@ pub const monday = """
   """
 
 // It's muted, since a test that makes a sound has to run in Chromium, which is slower.
-pub fn open_week(has_touch_screen: Bool = false) -> BrowserTab {
+pub fn open_saved(
+  career: Str,
+  notebook: Str? = none,
+  has_touch_screen: Bool = false,
+) -> BrowserTab {
   tab = open_blank_tab()
   if has_touch_screen { tab.add_touch_screen() }
-  tab.store(:local, "career", `{"week":{"seed":2,"pace":"stride","sheets":[]}}`)
+  tab.store(:local, "career", career)
+  tab.store(:local, "notebook", notebook)
   tab.store(:local, "muted", "true")
   tab.visit("/")
   tab.set_frame_rate(10)
   tab
 }
+
+// Monday morning of the week with seed 2, at a stride.
+pub fn open_week() -> BrowserTab { open_saved(saved_career()) }
 
 // Takes today's letter, and lets the time run out.
 pub fn take_letter(tab: BrowserTab, pad: Str) {
@@ -59,23 +62,9 @@ pub const vowelless_pads: List<Text> = [
     """,
 ]
 
-// That week with a letter for each pad, as it was saved before there was a night school.
-pub fn old_week(pads: [Text]) -> Text {
-  sheets = List.filled_by(pads.size, at => {
-    day = Day.all[at]
-    (tokens, scraps) = (json.encode(compose(2, day)), json.encode(scraps_in(pads[at])))
-    `{"day":"`
-      + "{day.name}\",\"tokens\":{tokens},\"scraps\":{scraps}"
-      + `,"notebook":{"lessons":[]}}`
-  })
-
-  `{"seed":2,"pace":"stride","sheets":[` + sheets.join(",") + "]}"
-}
-
 // Opens night school on a week that has those letters.
 pub fn open_school(pads: [Text] = vowelless_pads) -> BrowserTab {
-  tab = open_week()
-  tab.store(:local, "career", "\{\"week\":{old_week(pads)}}")
+  tab = open_saved(saved_career(sheets_for(pads)))
   tab.click("Night school")
   tab
 }
@@ -95,20 +84,8 @@ pub fn advice_of(tab: BrowserTab) -> (Text, Text, Text) {
 
 // Tuesday morning, after a letter with his longest word, the longest easy scrap and a huge scrap.
 pub fn open_after_widest_letter() -> BrowserTab {
-  sheet = Sheet {
-    day: :monday,
-    tokens: tokens_of("misunderstanding corporations"),
-    scraps: scraps_in("m".repeat(980) + " congratulations"),
-    notebook: Notebook(),
-  }
-
-  tab = open_week()
-  tab.store(
-    :local,
-    "career",
-    `{"week":{"seed":2,"pace":"stride","sheets":[` + json.encode(sheet) + "]}}",
-  )
-  tab
+  sheet = sheet_of(:monday, "misunderstanding corporations", "m".repeat(980) + " congratulations")
+  open_saved(saved_career([sheet]))
 }
 
 // A table scrolls inside its sheet, so the page can fit the window while a column is out of sight.

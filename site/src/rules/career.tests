@@ -1,26 +1,23 @@
 import json
-import ./letter { tokens_of }
-import ./scrap { scraps_in }
+import ./samples { career_from_texts, saved_career, sheet_of }
 
 // This earns 2 cents for a pad of "the", and 4 for "t".
-fn sheet_of(day: Day, pad: Str) -> Sheet {
-  Sheet { day, tokens: tokens_of("The"), scraps: scraps_in(pad), notebook: Notebook() }
-}
+fn one_word(day: Day, pad: Str) -> Sheet { sheet_of(day, "The", pad) }
 
 fn work_week(edit career: Career, pace: Pace, pad: Str) {
   if copy career.week is some(last) { expect career.leave_week(last) }
   expect career.start_week(1, pace)
-  for day in Day.all { expect career.file(1, sheet_of(day, pad)) }
+  for day in Day.all { expect career.file(1, one_word(day, pad)) }
 }
 
 test "only today's letter of this week can be filed" {
   var career = Career()
-  expect not career.file(1, sheet_of(:monday, "t"))
+  expect not career.file(1, one_word(:monday, "t"))
   expect career.start_week(1, :stride)
-  expect not career.file(2, sheet_of(:monday, "t"))
-  expect not career.file(1, sheet_of(:tuesday, "t"))
-  expect career.file(1, sheet_of(:monday, "t"))
-  expect not career.file(1, sheet_of(:monday, "the"))
+  expect not career.file(2, one_word(:monday, "t"))
+  expect not career.file(1, one_word(:tuesday, "t"))
+  expect career.file(1, one_word(:monday, "t"))
+  expect not career.file(1, one_word(:monday, "the"))
   expect career.week?.today() == :tuesday
   expect career.week?.daily_cents() == some([4])
   expect career.best_cents(:stride) is none
@@ -39,7 +36,7 @@ test "the best whole week is kept for each pace" {
 test "a week can't be left unseen once it has another letter" {
   var career = Career()
   expect career.start_week(1, :stride)
-  expect career.file(1, sheet_of(:monday, "t"))
+  expect career.file(1, one_word(:monday, "t"))
   expect not career.leave_week(Week(1, :stride))
   expect career.week?.today() == :tuesday
 }
@@ -54,8 +51,7 @@ test "a saved week that has a day twice or out of turn isn't read" {
     ([Day.monday, :monday], false),
     ([Day.tuesday, :monday], false),
   )
-  sheets = json.encode(days.map(day => sheet_of(day, "t")))
-  saved = `{"week":{"seed":1,"pace":"stride","sheets":` + sheets + "}}"
+  saved = saved_career(days.map(day => one_word(day, "t")))
   expect (json.try_decode<Career>(saved) is not none) == is_read
 }
 
@@ -67,13 +63,7 @@ test "whatever is saved as the week or the pace, the records are read" (
   name = ["seed", "pace", "sheets", "day", "word", "scraps", "lessons"][seed.floor_mod(7)]
   week_text = each(json.encode(week).replace("\"{name}\":", `"other":`), "7", "[]", "null")
   pace_text = each(`"stroll"`, `"sprint"`)
-  saved = `{"week":`
-    + week_text
-    + `,"last_pace":`
-    + pace_text
-    + `,"records":`
-    + json.encode(records)
-    + "}"
+  saved = career_from_texts(week: week_text, last_pace: pace_text, records: json.encode(records))
   expect read_career(saved)?.records == records
 }
 
@@ -84,8 +74,8 @@ test "the week and the records are each either read or reported, whatever is bes
   (is_week_sound, are_records_sound) = (each(true, false), each(true, false))
   week_text = if is_week_sound { json.encode(week) } else { `{"seed":"two"}` }
   records_text = if are_records_sound { json.encode(records) } else { "[7]" }
-  pace = each("stroll", "gallop")
-  saved = "\{\"week\":{week_text},\"last_pace\":\"{pace}\",\"records\":{records_text}}"
+  pace_text = each(`"stroll"`, `"gallop"`)
+  saved = career_from_texts(week: week_text, last_pace: pace_text, records: records_text)
 
   career = read_career(saved) else Career()
   expect is_week_readable(saved) == is_week_sound
@@ -99,9 +89,9 @@ fn words_in(ledger: Ledger) -> List<Text> { ledger.jottings().map(jotting => Tex
 test "a letter is entered in the ledger once, and only if it's filed" {
   var career = Career()
   expect career.start_week(1, :stride)
-  expect not career.file(2, sheet_of(:monday, "te"))
-  expect career.file(1, sheet_of(:monday, "t"))
-  expect not career.file(1, sheet_of(:monday, "th"))
+  expect not career.file(2, one_word(:monday, "te"))
+  expect career.file(1, one_word(:monday, "t"))
+  expect not career.file(1, one_word(:monday, "th"))
   expect career.ledger.jottings().map(jotting => Text(jotting.scrap)) == ["t"]
 }
 
@@ -110,7 +100,7 @@ test "leaving any week drops its goods and its client's two words, and no others
   said = "Dear {cast.client} our {cast.staff} has your {cast.goods}"
   var career = Career()
   expect career.start_week(seed, :stride)
-  sheet = Sheet { ..sheet_of(:monday, said), tokens: tokens_of(said) }
+  sheet = sheet_of(:monday, said, said)
   expect career.file(seed, sheet)
   expect not career.leave_week(Week(seed, :stride))
   expect words_in(career.ledger).size == 8
@@ -134,12 +124,11 @@ test "a ledger that's missing or damaged starts from the week, and takes nothing
 
 test "a ledger is read, whatever is beside it" (ledger: Ledger) {
   (week, records) = (each("null", "7"), each("[]", "7"))
-  saved = "\{\"week\":{week},\"records\":{records},\"ledger\":{json.encode(ledger)}}"
+  saved = career_from_texts(week: week, records: records, ledger: json.encode(ledger))
   expect read_career(saved)?.ledger == ledger
 }
 
 test "starting a ledger from a saved week doesn't wait for a search for suggestions" {
-  sheet = Sheet { ..sheet_of(:monday, "cbca"), tokens: tokens_of("a".repeat(499)) }
-  saved = `{"week":{"seed":1,"pace":"stride","sheets":[` + json.encode(sheet) + "]}}"
+  saved = saved_career([sheet_of(:monday, "a".repeat(499), "cbca")])
   expect read_career(saved)?.ledger.jottings().size == 1
 }

@@ -1,11 +1,5 @@
 import ./ledger { Jotting }
-import ./notebook { Lesson }
-
-fn notebook_of(lessons: [(Text, Text)]) -> Notebook {
-  var notebook = Notebook()
-  for (scrap, word) in lessons { _ = notebook.teach(Lesson { scrap, word }) }
-  notebook
-}
+import ./samples { notebook_of }
 
 test "a word that comes twice, or that no scrap can give, doesn't take one of the ten places" {
   slips = scrap.scraps_in("we a we our dear that the for you with your please order").map(word => {

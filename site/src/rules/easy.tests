@@ -1,11 +1,5 @@
-import ./notebook { Lesson }
+import ./samples { notebook_of }
 import ./scrap { fits, scraps_in }
-
-fn notebook_of(lessons: [(Text, Text)]) -> Notebook {
-  var notebook = Notebook()
-  for (scrap, word) in lessons { _ = notebook.teach(Lesson { scrap, word }) }
-  notebook
-}
 
 test "a word is cut off once no commoner word fits, or else left whole" {
   words = scraps_in("the trombones customer foreman your requires we a")

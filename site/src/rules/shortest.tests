@@ -1,10 +1,4 @@
-import ./notebook { Lesson }
-
-fn notebook_of(lessons: [(Text, Text)]) -> Notebook {
-  var notebook = Notebook()
-  for (scrap, word) in lessons { _ = notebook.teach(Lesson { scrap, word }) }
-  notebook
-}
+import ./samples { notebook_of }
 
 expect shortest_scrap("the", Notebook()) == "t"
 expect shortest_scrap("thank", Notebook()) == "thak"  // "tak" is "take", and "thk" is "think".

@@ -1,7 +1,8 @@
 import test_tabs { css }
 import ../helpers {
-  advice_of, old_week, open_school, slip_rows, take_letter, teach, vowelless_pads,
+  advice_of, open_school, open_week, slip_rows, take_letter, teach, vowelless_pads,
 }
+import ../rules/samples { saved_career, sheets_for }
 
 with test_tabs
 
@@ -70,7 +71,7 @@ test "advice that another tab has overtaken isn't taken, and is worked out again
   zebra = `{"lessons":[{"scrap":"z","word":"zebra"}],"pins":["z"]}`
   (key, saved, figures) = each(
     ("notebook", Text(zebra), "$1.10 to $1.50"),
-    ("career", "\{\"week\":{old_week(vowelless_pads[..1])}}", "$0.48 to $0.78"),
+    ("career", saved_career(sheets_for(vowelless_pads[..1])), "$0.48 to $0.78"),
   )
   tab = open_school()
   tab.store(:local, key, saved, is_heard: false)
@@ -81,7 +82,7 @@ test "advice that another tab has overtaken isn't taken, and is worked out again
 
 test "the advice can be taken when nothing can be saved, and the unsaved letter stays" {
   set_time_limit(120s)
-  tab = helpers.open_week()
+  tab = open_week()
   tab.set_storage_full(true)
   take_letter(tab, vowelless_pads[0])
   tab.click("On to Tuesday")
@@ -94,7 +95,7 @@ test "the advice can be taken when nothing can be saved, and the unsaved letter 
 
 test "a lesson that leaves a word with no scrap makes a slip that only the advice can mend" {
   set_time_limit(120s)
-  tab = helpers.open_week()
+  tab = open_week()
   take_letter(tab, "with a modest")
   tab.click("On to Tuesday")
   teach(tab, "a", "accounts")

@@ -1,12 +1,11 @@
 // Opening the week's letters again from a morning's briefing.
-import json
 import random
 import test_tabs { BrowserTab, css }
-import ../helpers { open_week, take_letter, teach, untidy_pad }
+import ../helpers { open_saved, open_week, take_letter, teach, untidy_pad }
 import ../rules/career { Sheet }
 import ../rules/layout { misreadings, text_of }
 import ../rules/letter { compose }
-import ../rules/notebook { Lesson, Notebook }
+import ../rules/samples { notebook_of, saved_career }
 import ../rules/scrap { scraps_in }
 import ../rules/tally { dollars, tally }
 
@@ -58,20 +57,18 @@ test "lessons from a reopened letter change its suggestions and the next letter,
 
 // Each word is cut short at random. The notebook has a lesson that's since been forgotten.
 fn draw_sheet(seed: Int, day: Day) -> Sheet {
-  var rng = random.stream(seed, Int(day)), notebook = Notebook()
+  var rng = random.stream(seed, Int(day))
   tokens = compose(2, day)
   scraps = scraps_in(tokens.map(token => token.word.first_bytes(2 + rng.below(6))).join(" "))
-  _ = notebook.teach(Lesson { scrap: scraps[1], word: tokens[1].word })
-  Sheet { day, tokens, scraps, notebook }
+  Sheet { day, tokens, scraps, notebook: notebook_of([(scraps[1], tokens[1].word)]) }
 }
 
 test "each morning opens just the letters so far, as they were filed, and the week is unchanged" {
   set_time_limit(120s)
   days_taken = each(0..5)
   sheets = Day.all[..days_taken].map(day => draw_sheet(days_taken, day))
-  saved = `{"week":{"seed":2,"pace":"stride","sheets":` + json.encode(sheets) + "}}"
-  tab = open_week()
-  tab.store(:local, "career", saved)
+  saved = saved_career(sheets)
+  tab = open_saved(saved)
   expect letters_on_offer(tab) == sheets.map(sheet => Text(sheet.day.title))
 
   for sheet in sheets {

@@ -1,10 +1,8 @@
-import json
 import test_tabs { BoundingBox, BrowserTab, css, open_tab, role, wait }
-import ../helpers { is_inside, monday, open_week, take_letter }
-import ../rules/career { Sheet }
+import ../helpers { is_inside, monday, open_saved, open_week, take_letter }
 import ../rules/letter { compose }
-import ../rules/notebook { Notebook }
 import ../rules/phrases { Day }
+import ../rules/samples { saved_career, sheet_of }
 import ../rules/timetable { Pace }
 
 with test_tabs
@@ -122,9 +120,8 @@ test "he's faster on Tuesday" {
 
 // Monday's letter has 204 characters, and he starts after two seconds.
 test "he really speaks at the week's pace" {
-  (pace, finish) = each(("stroll", 56400ms), ("stride", 42800ms), ("stampede", 30800ms))
-  tab = open_week()
-  tab.store(:local, "career", `{"week":{"seed":2,"sheets":[],"pace":"` + pace + `"}}`)
+  (pace, finish) = each((Pace.stroll, 56400ms), (Pace.stride, 42800ms), (Pace.stampede, 30800ms))
+  tab = open_saved(saved_career(pace: pace))
   tab.click("Take the letter")
   wait(finish - 200ms)
   expect not tab.is_visible("Hand it in")
@@ -224,10 +221,8 @@ test "his words and the pad are in sight together, in a window of any shape" {
 
 // Takes Friday's letter, when he's at his fastest, and looks at each frame until he has finished.
 fn expect_words_stay_in_sight(seed: Int, pace: Pace, width: Int, height: Int) {
-  sheets = Day.all[..4].map(day => Sheet { day, tokens: [], scraps: [], notebook: Notebook() })
-  tab = open_week()
-  week = json.fill(`{"week":{"seed":?,"pace":?,"sheets":?}}`, seed, pace, sheets)
-  tab.store(:local, "career", week)
+  sheets = Day.all[..4].map(day => sheet_of(day, "", ""))
+  tab = open_saved(saved_career(sheets, seed: seed, pace: pace))
   tab.resize(width, height)
   tab.set_frame_rate(4)
   tab.click("Take the letter")

@@ -2,11 +2,12 @@ import json
 import random
 import test_tabs { BrowserTab, css, open_tab, role, wait }
 import ../helpers {
-  advice_of, expect_table_fits, old_week, open_after_widest_letter, open_school, open_week,
+  advice_of, expect_table_fits, open_after_widest_letter, open_saved, open_school, open_week,
   slip_rows, take_letter, teach, vowelless_pads,
 }
 import ../rules/ledger { Jotting }
 import ../rules/letter { compose }
+import ../rules/samples { career_from_texts, saved_career, sheets_for }
 
 with test_tabs
 
@@ -59,14 +60,26 @@ test "it's reached from the title, each briefing and the payslip, and never duri
   }
 }
 
+// Its notebooks have no pins.
+fn week_from_before_night_school() -> Text {
+  sheets = sheets_for(vowelless_pads).map(
+    sheet => json.fill(
+      `{"day":?,"tokens":?,"scraps":?,"notebook":{"lessons":[]}}`,
+      sheet.day,
+      sheet.tokens,
+      sheet.scraps,
+    )
+  )
+  `{"seed":2,"pace":"stride","sheets":[SHEETS]}`.replace("SHEETS", sheets.join(","))
+}
+
 test "a save from before night school has its letters' slips, and so does a damaged ledger's" {
   set_time_limit(120s)
-  (ledger, notices) = each(
-    ("", List<Text>()),
-    (`,"ledger":[7]`, ["Your night school ledger couldn't be read, so it was set aside."]),
+  (ledger, notices) = each<(Str?, List<Text>)>(
+    (none, []),
+    ("[7]", ["Your night school ledger couldn't be read, so it was set aside."]),
   )
-  tab = open_week()
-  tab.store(:local, "career", "\{\"week\":{old_week(vowelless_pads)}{ledger}}")
+  tab = open_saved(career_from_texts(week: week_from_before_night_school(), ledger: ledger))
   for _ in 0..2 {
     tab.reload()
     expect tab.texts(css("header li b")) == ["$0.48", "$0.62"]
@@ -249,8 +262,7 @@ test "the longest list of slips can be read to its end" {
     })
   })
 
-  tab = open_week()
-  tab.store(:local, "career", `{"ledger":{"letters":` + json.encode(letters) + "}}")
+  tab = open_saved(saved_career(ledger: letters))
   tab.click("Night school")
   jottings = letters.flatten()
   expect jottings.size > 400 and tab.count(css(".advice li")) == 5
@@ -268,9 +280,8 @@ test "the longest list of slips can be read to its end" {
 test "nothing that's done at night school changes the letters, the ledger or a best week" {
   set_time_limit(120s)
   var rng = random.new(each(0..3))
-  tab = open_week()
-  saved = `{"records":[{"pace":"stride","cents":512}],"week":` + old_week(vowelless_pads) + "}"
-  tab.store(:local, "career", saved)
+  saved = saved_career(sheets_for(vowelless_pads), records: [(:stride, 512)])
+  tab = open_saved(saved)
   tab.click("Night school")
   for _ in 0..20 {
     buttons = tab.count(css(".school section button"))

@@ -1,7 +1,8 @@
 // Pausing a dictation and carrying on. These need a real layout, so most of them run in Chromium.
 import test_tabs { BoundingBox, BrowserTab, becomes_true, css, role, wait }
-import ../helpers { Pointer, is_inside, middle_of, monday, open_week, press_at }
+import ../helpers { Pointer, is_inside, middle_of, monday, open_saved, open_week, press_at }
 import ../rules/letter { compose }
+import ../rules/samples { saved_career }
 import ../rules/scrap { scraps_in }
 import ../rules/timetable { Timetable }
 
@@ -9,7 +10,7 @@ with test_tabs
 
 // Monday's dictation, four seconds in.
 fn start_monday(width: Int, height: Int, has_touch_screen: Bool = false) -> BrowserTab {
-  tab = open_week(has_touch_screen)
+  tab = open_saved(saved_career(), has_touch_screen: has_touch_screen)
   tab.resize(width, height)
   tab.set_frame_rate(4)
   tab.click("Take the letter")
@@ -252,7 +253,7 @@ test "a click that's aimed at Pause as he finishes still pauses" {
   press_at(tab, button, :mouse)
   wait(1m)
   expect tab.is_visible("Carry on")
-  expect tab.stored(:local, "career") == `{"week":{"seed":2,"pace":"stride","sheets":[]}}`
+  expect tab.stored(:local, "career") == saved_career()
 
   tab.click("Carry on")
   tab.paste("Your pad", monday_pad[rest..])

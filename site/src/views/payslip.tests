@@ -1,11 +1,9 @@
-import json
 import test_tabs { BrowserTab, css, role, wait }
 import ../helpers {
-  middle_of, old_week, open_week, press_at, take_letter, teach, untidy_pad, vowelless_pads,
+  middle_of, open_saved, open_week, press_at, take_letter, teach, untidy_pad, vowelless_pads,
 }
-import ../rules/letter { compose, tokens_of }
-import ../rules/notebook { Notebook }
-import ../rules/scrap { scraps_in }
+import ../rules/letter { compose }
+import ../rules/samples { saved_career, sheet_of, sheets_for }
 import ../rules/tally { Grade }
 
 with test_tabs
@@ -44,10 +42,8 @@ test "a whole week ends with a payslip, its letters and a record" {
 }
 
 test "a week that paid nothing is compared with the record" {
-  tab = open_week()
-  sheets = Day.all.map(day => Sheet { day, tokens: [], scraps: [], notebook: Notebook() })
-  week = `"week":{"seed":2,"pace":"stride","sheets":` + json.encode(sheets) + "}"
-  tab.store(:local, "career", "\{" + week + `,"records":[{"pace":"stride","cents":512}]}`)
+  sheets = Day.all.map(day => sheet_of(day, "", ""))
+  tab = open_saved(saved_career(sheets, records: [(:stride, 512)]))
   expect tab.is_visible("Five letters, and not one word. Remarkable.")
   expect tab.is_visible("Your best week at a stride paid $5.12.")
 }
@@ -73,23 +69,13 @@ test "resigning asks first, and keeps the notebook" {
   expect tab.texts(css(".lesson .typewritten")) == ["trombones"]
 }
 
-// It's Friday at a stride, with 16 cents earned so far, and the best week at a stroll paid $9.99.
-fn open_friday(best_cents: Int) -> BrowserTab {
-  tab = open_week()
-  sheets = Day.all[..4].map(day => {
-    Sheet { day, tokens: tokens_of("The"), scraps: ["t"], notebook: Notebook() }
-  })
-
-  week = `"week":{"seed":2,"pace":"stride","sheets":` + json.encode(sheets) + "}"
-  records = `"records":[{"pace":"stroll","cents":999},{"pace":"stride","cents":` + "{best_cents}}]"
-  tab.store(:local, "career", "\{{week},{records}}")
-  tab
-}
+// Monday to Thursday, which earn 16 cents between them.
+const four_short_letters = Day.all[..4].map(day => sheet_of(day, "The", "t"))
 
 test "a record gives way only to a better week at its own pace" {
   set_time_limit(120s)
   (before, after) = each((17, "$0.18"), (18, "$0.18"), (19, "$0.19"))
-  tab = open_friday(before)
+  tab = open_saved(saved_career(four_short_letters, records: [(:stroll, 999), (:stride, before)]))
   take_letter(tab, "dear")
   tab.click("Collect your pay")
   expect tab.texts(css(".total")) == ["Total $0.18"]
@@ -100,7 +86,7 @@ test "a record gives way only to a better week at its own pace" {
 }
 
 test "resigning and starting again sets no record, and loses none" {
-  tab = open_friday(3)
+  tab = open_saved(saved_career(four_short_letters, records: [(:stroll, 999), (:stride, 3)]))
   tab.click("Resign")
   tab.click("Walk out")
   tab.click("Start the week")
@@ -112,7 +98,7 @@ test "resigning and starting again sets no record, and loses none" {
 
 test "a second tab's Friday letter changes neither the week's pay nor the record" {
   set_time_limit(120s)
-  first = open_friday(3)
+  first = open_saved(saved_career(four_short_letters, records: [(:stroll, 999), (:stride, 3)]))
   second = test_tabs.open_tab("/")
   second.set_frame_rate(10)
   first.click("Take the letter")
@@ -143,9 +129,7 @@ test "walking out doesn't throw away a week that another tab began after the que
 
 test "a tab that slept through the start of a week doesn't start another over it" {
   tab = test_tabs.open_tab("/")
-  sheet = Sheet { day: :monday, tokens: tokens_of("The"), scraps: ["t"], notebook: Notebook() }
-  saved = `{"week":{"seed":2,"pace":"stride","sheets":[` + json.encode(sheet) + "]}}"
-  tab.store(:local, "career", saved, is_heard: false)
+  tab.store(:local, "career", saved_career([sheet_of(:monday, "The", "t")]), is_heard: false)
 
   tab.click("Start the week")
   expect tab.texts(css("header li")) == ["Mon $0.04", "Tue", "Wed", "Thu", "Fri"]
@@ -199,25 +183,18 @@ test "his look at a payslip goes by the week's words, and not by the average of 
   // Monday has 96 of the week's 100 words. The other four days each have one, which is right.
   sheets = Day.all.map(day => {
     (said, written) = if day == :monday { (96, right + extra) } else { (1, 1) }
-    tokens = tokens_of("the ".repeat(said))
-    Sheet { day, tokens, scraps: scraps_in("t ".repeat(written)), notebook: Notebook() }
+    sheet_of(day, "the ".repeat(said), "t ".repeat(written))
   })
 
-  tab = open_week()
-  saved = `{"week":{"seed":2,"pace":"stride","sheets":` + json.encode(sheets) + "}}"
-  tab.store(:local, "career", saved)
-  expect his_look(tab) == look
+  expect his_look(open_saved(saved_career(sheets))) == look
 }
 
-// A week that has Monday's and Tuesday's vowelless pads, and then blank ones.
-fn career_after(days: Int) -> Text {
-  "\{\"week\":{old_week(vowelless_pads + List.filled(days - 2, Text("")))}}"
-}
+// Monday's and Tuesday's vowelless pads, and then three blank ones.
+const five_letters = sheets_for(vowelless_pads + List.filled(3, Text("")))
 
 test "a second tap on Collect your pay doesn't throw the payslip away" {
   set_time_limit(120s)
-  tab = open_week(has_touch_screen: true)
-  tab.store(:local, "career", career_after(4))
+  tab = open_saved(saved_career(five_letters[..4]), has_touch_screen: true)
   tab.resize(390, 844)
   tab.set_frame_rate(4)
   take_letter(tab, " ")
@@ -241,14 +218,10 @@ type Arrival = collected | reloaded | from_night_school | filed_elsewhere | repl
 test "however a payslip comes up, it can't be left for two seconds" {
   set_time_limit(120s)
   arrival = Arrival.all[each(0..Arrival.all.size)]
-  tab = open_week()
-  tab.store(
-    :local,
-    "career",
-    career_after(if arrival is :collected | :filed_elsewhere { 4 } else { 5 }),
-  )
+  days_taken = if arrival is :collected | :filed_elsewhere { 4 } else { 5 }
+  tab = open_saved(saved_career(five_letters[..days_taken]))
   wait(1m)
-  other_week = career_after(5).replace(`"seed":2`, `"seed":3`)
+  other_week = saved_career(five_letters, seed: 3)
   match arrival {
     :collected => {
       take_letter(tab, " ")
@@ -259,7 +232,7 @@ test "however a payslip comes up, it can't be left for two seconds" {
       tab.click("Night school")
       tab.click("Back to work")
     }
-    :filed_elsewhere => tab.store(:local, "career", career_after(5))
+    :filed_elsewhere => tab.store(:local, "career", saved_career(five_letters))
     :replaced => tab.store(:local, "career", other_week)
 
     // This tab slept through a whole week in another, and hears of it only as it tries to leave.
@@ -290,9 +263,8 @@ fn expect_payslip_is_whole(tab: BrowserTab) {
 }
 
 test "the payslip's pay isn't cut off on a narrow phone" {
-  tab = open_week()
+  tab = open_saved(saved_career(five_letters))
   tab.resize(320, 700)
-  tab.store(:local, "career", career_after(5))
   wait(1s)
   expect tab.texts(css("tbody tr"))[..2]
     == ["Mon 22 of 29 Sent anyway $0.48", "Tue 27 of 32 Sent anyway $0.62"]
@@ -307,12 +279,10 @@ test "every column of the payslip is whole at every width, whatever the verdicts
   counts = [(40, 40), (36, 40), (250, 400), (20, 40), (0, 40)]
   sheets = Day.all.map(day => {
     (right, said) = counts[Int(day)]
-    tokens = tokens_of("the ".repeat(said))
-    Sheet { day, tokens, scraps: scraps_in("t ".repeat(right)), notebook: Notebook() }
+    sheet_of(day, "the ".repeat(said), "t ".repeat(right))
   })
 
-  tab = open_week(has_touch_screen: each(false, true))
-  tab.store(:local, "career", json.fill(`{"week":{"seed":2,"pace":"stride","sheets":?}}`, sheets))
+  tab = open_saved(saved_career(sheets), has_touch_screen: each(false, true))
   wait(1s)
   expect tab.texts(css("td:nth-child(3)")) == Grade.all.map(grade => Text(grade.stamp))
   expect tab.texts(css("tbody tr"))[2] == "Wed 250 of 400 Sent anyway $10.00"

@@ -1,6 +1,7 @@
-import test_tabs { BrowserTab, css, open_blank_tab, open_tab }
-import ../helpers { take_letter, teach }
+import test_tabs { BrowserTab, css, open_blank_tab, open_tab, wait }
+import ../helpers { open_saved, open_week, slip_rows, take_letter, teach }
 import ../rules/phrases { Day }
+import ../rules/samples { career_from_texts, saved_career }
 
 with test_tabs
 
@@ -14,22 +15,13 @@ const bad_week = `{"seed":2,"pace":"gallop","sheets":[]}`
 const sound_records = `[{"pace":"stride","cents":512}]`
 const bad_notebook = `{"lessons":[{"scrap":"A1","word":"you"}]}`
 
-fn career_of(week: Str, records: Str) -> Text { "\{\"week\":{week},\"records\":{records}}" }
-
-fn open_with(career: Str?, notebook: Str?) -> BrowserTab {
-  tab = open_blank_tab()
-  tab.store(:local, "career", career)
-  tab.store(:local, "notebook", notebook)
-  tab.store(:local, "muted", "true")
-  tab.visit("/")
-  tab.set_frame_rate(10)
-  tab
-}
+const sound_career = saved_career(records: [(:stride, 512)])
+const career_with_bad_week = career_from_texts(week: bad_week, records: sound_records)
 
 fn notices(tab: BrowserTab) -> List<Text> { tab.texts(css(".set-aside p")) }
 
 test "a week that's set aside is named until another is started" {
-  tab = open_with(career_of(bad_week, sound_records), none)
+  tab = open_saved(career_with_bad_week)
   expect notices(tab) == [week_notice] and tab.texts(css(".best")) == ["Best week: $5.12"]
   tab.click("Start the week")
   expect notices(tab) == []
@@ -38,7 +30,7 @@ test "a week that's set aside is named until another is started" {
 }
 
 test "a notebook that's set aside is named until she's taught again, and the week goes on" {
-  tab = open_with(career_of(sound_week, sound_records), bad_notebook)
+  tab = open_saved(sound_career, notebook: bad_notebook)
   expect notices(tab) == [notebook_notice] and tab.is_visible("Monday: The sales pitch")
   teach(tab, "z", "zebra")
   expect notices(tab) == []
@@ -47,20 +39,20 @@ test "a notebook that's set aside is named until she's taught again, and the wee
 }
 
 test "best weeks that are set aside are named, and don't take the week with them" {
-  tab = open_with(career_of(sound_week, `[{"pace":"gallop","cents":512}]`), none)
+  tab = open_saved(career_from_texts(week: sound_week, records: `[{"pace":"gallop","cents":512}]`))
   expect notices(tab) == [best_weeks_notice] and tab.is_visible("Monday: The sales pitch")
 }
 
 test "the last pace is read beside a bad week, and a bad one is passed over without a notice" {
-  (saved, expected, pace) = each(
+  (saved, expected, pace) = each<(Str, List<Text>, Str)>(
     (
       `{"week":7,"last_pace":"stampede","records":[{"pace":"stroll","cents":999}]}`,
-      [Text(week_notice)].list(),
+      [week_notice],
       "Stampede",
     ),
     (`{"last_pace":"gallop","records":[{"pace":"stroll","cents":999}]}`, [], "Stride"),
   )
-  tab = open_with(saved, none)
+  tab = open_saved(saved)
   expect notices(tab) == expected and tab.is_checked(pace)
   expect tab.texts(css(".pace:has([aria-label=Stroll]) .best")) == ["Best week: $9.99"]
 }
@@ -83,7 +75,7 @@ test "whatever was saved is either there or named, and dismissing that loses not
   week_text = saved_as(week, "null", sound_week, bad_week)
   records_text = saved_as(records, "[]", sound_records, `[{"pace":"stride"}]`)
   notebook = saved_as(lessons, "\{}", `{"lessons":[{"scrap":"u","word":"you"}]}`, bad_notebook)
-  tab = open_with(career_of(week_text, records_text), notebook)
+  tab = open_saved(career_from_texts(week: week_text, records: records_text), notebook: notebook)
 
   var expected = List<Text>()
   if week == :damaged { expected.push(week_notice) }
@@ -109,7 +101,7 @@ test "whatever was saved is either there or named, and dismissing that loses not
 test "a save that's past reading names all that it could have held, and its text is kept" {
   set_time_limit(120s)
   saved = each("", "7", "[]", `{"week":{"seed":2,"pa`)
-  tab = open_with(saved, saved)
+  tab = open_saved(saved, notebook: saved)
   expect notices(tab) == [week_notice, notebook_notice, best_weeks_notice, ledger_notice]
   tab.click("Dismiss")
   tab.click("Start the week")
@@ -119,18 +111,17 @@ test "a save that's past reading names all that it could have held, and its text
 }
 
 test "a dismissal doesn't silence a later loss, even one with the same text" {
-  saved = career_of(bad_week, sound_records)
-  tab = open_with(saved, none)
+  tab = open_saved(career_with_bad_week)
   tab.click("Dismiss")
   tab.click("Start the week")
   tab.close()
-  expect notices(open_with(saved, none)) == [week_notice]
+  expect notices(open_saved(career_with_bad_week)) == [week_notice]
 }
 
 test "the notice is in sight in a short window" {
   tab = open_blank_tab()
   tab.resize(320, 400)
-  tab.store(:local, "career", career_of(sound_week, "7"))
+  tab.store(:local, "career", career_from_texts(week: sound_week, records: "7"))
   tab.visit("/")
   expect tab.bounding_box(css(".set-aside")).y >= 0.0
   expect not tab.overflows_horizontally(css("html"))
@@ -138,7 +129,7 @@ test "the notice is in sight in a short window" {
 
 test "each notice stops only for something saved in its own place" {
   set_time_limit(120s)
-  tab = open_with("?", "?")
+  tab = open_saved("?", notebook: "?")
   tab.click("Start the week")
   expect notices(tab) == [notebook_notice, best_weeks_notice, ledger_notice]
   teach(tab, "z", "zebra")
@@ -155,18 +146,18 @@ test "each notice stops only for something saved in its own place" {
 }
 
 test "a save that goes bad during a letter is named once the letter is in" {
-  tab = open_with(career_of(sound_week, sound_records), none)
+  tab = open_saved(sound_career)
   tab.click("Take the letter")
-  tab.store(:local, "career", career_of(sound_week, "7"))
+  tab.store(:local, "career", career_from_texts(week: sound_week, records: "7"))
   expect notices(tab) == []
-  test_tabs.wait(80s)
+  wait(80s)
   expect notices(tab) == [best_weeks_notice]
 }
 
 test "a week that another tab begins stops the notice, and dismissing it late doesn't lose that" {
-  tab = open_with(career_of(bad_week, sound_records), none)
+  tab = open_saved(career_with_bad_week)
   is_heard = each(true, false)
-  tab.store(:local, "career", career_of(sound_week, sound_records), is_heard: is_heard)
+  tab.store(:local, "career", sound_career, is_heard: is_heard)
   if not is_heard { tab.click("Dismiss") }
   expect notices(tab) == []
   tab.reload()
@@ -174,20 +165,20 @@ test "a week that another tab begins stops the notice, and dismissing it late do
 }
 
 test "a notice stays dismissed for the visit when nothing can be saved" {
-  tab = open_with(career_of(bad_week, sound_records), bad_notebook)
+  tab = open_saved(career_with_bad_week, notebook: bad_notebook)
   tab.set_storage_full(true)
   (dismiss, start) = (css(".set-aside button"), css("button.large"))
   for step in each([dismiss, start], [start, dismiss]) { tab.click(step) }
   expect notices(tab) == [] and tab.is_visible("Monday: The sales pitch")
 }
 
-fn with_ledger(week: Str, records: Str, ledger: Str) -> Text {
-  "\{\"week\":{week},\"records\":{records},\"ledger\":{ledger}}"
-}
-
 test "a ledger that's set aside is named until a letter is filed, and its text is kept" {
-  saved = with_ledger(sound_week, sound_records, `{"letters":[[{"word":"you"}]]}`)
-  tab = open_with(saved, none)
+  saved = career_from_texts(
+    week: sound_week,
+    records: sound_records,
+    ledger: `{"letters":[[{"word":"you"}]]}`,
+  )
+  tab = open_saved(saved)
   tab.reload()
   expect notices(tab) == [ledger_notice] and tab.is_visible("Monday: The sales pitch")
   take_letter(tab, "dear")
@@ -197,11 +188,15 @@ test "a ledger that's set aside is named until a letter is filed, and its text i
 }
 
 test "a ledger that goes bad during a letter is named, though filing that letter replaces it" {
-  tab = open_with(career_of(sound_week, sound_records), none)
+  tab = open_saved(sound_career)
   tab.click("Take the letter")
-  tab.store(:local, "career", with_ledger(sound_week, sound_records, "7"))
+  tab.store(
+    :local,
+    "career",
+    career_from_texts(week: sound_week, records: sound_records, ledger: "7"),
+  )
   expect notices(tab) == []
-  test_tabs.wait(80s)
+  wait(80s)
   expect notices(tab) == [ledger_notice]
   tab.click("Dismiss")
   expect notices(tab) == []
@@ -209,11 +204,11 @@ test "a ledger that goes bad during a letter is named, though filing that letter
 
 test "the notice of a ledger that went bad during a letter outlasts the next, but not a reload" {
   set_time_limit(120s)
-  tab = helpers.open_week()
+  tab = open_week()
   tab.click("Take the letter")
   tab.paste("Your pad", "dr")
   tab.store(:local, "career", `{"week":{"seed":2,"pace":"stride","sheets":[]},"ledger":7}`)
-  test_tabs.wait(80s)
+  wait(80s)
   expect notices(tab) == [ledger_notice]
   tab.click("On to Tuesday")
   take_letter(tab, "dr")
@@ -222,19 +217,19 @@ test "the notice of a ledger that went bad during a letter outlasts the next, bu
   tab.reload()
   expect notices(tab) == []
   tab.click("Night school")
-  expect helpers.slip_rows(tab) == ["dear dr door 2 8¢ dea dea"]
+  expect slip_rows(tab) == ["dear dr door 2 8¢ dea dea"]
 }
 
 test "a ledger is either there or named, beside any week and best weeks, and takes neither" {
   set_time_limit(120s)
   (is_week_sound, are_records_sound) = (each(true, false), each(true, false))
   is_ledger_sound = each(true, false)
-  saved = with_ledger(
-    if is_week_sound { sound_week } else { bad_week },
-    if are_records_sound { sound_records } else { "7" },
-    if is_ledger_sound { `{"letters":[[{"word":"we","scrap":"w"}]]}` } else { "null" },
+  saved = career_from_texts(
+    week: if is_week_sound { sound_week } else { bad_week },
+    records: if are_records_sound { sound_records } else { "7" },
+    ledger: if is_ledger_sound { `{"letters":[[{"word":"we","scrap":"w"}]]}` } else { "null" },
   )
-  tab = open_with(saved, none)
+  tab = open_saved(saved)
 
   var expected = List<Text>()
   if not is_week_sound { expected.push(week_notice) }
@@ -248,5 +243,5 @@ test "a ledger is either there or named, beside any week and best weeks, and tak
   tab.reload()
   expect tab.count(css(".best")) == if are_records_sound { 1 } else { 0 }
   tab.click("Night school")
-  expect helpers.slip_rows(tab) == if is_ledger_sound { ["we w was 1 3¢ we we"] } else { [] }
+  expect slip_rows(tab) == if is_ledger_sound { ["we w was 1 3¢ we we"] } else { [] }
 }

@@ -2,12 +2,12 @@
 import json
 import random
 import test_tabs { BrowserTab, css, role }
-import ../helpers { monday, open_week, take_letter }
+import ../helpers { monday, open_saved, open_week, take_letter }
 import ../rules/career { Sheet }
 import ../rules/layout { misreadings }
-import ../rules/letter { tokens_of }
 import ../rules/marking { Misreading }
 import ../rules/notebook { Lesson, Notebook }
+import ../rules/samples { notebook_of, saved_career, sheet_of }
 import ../rules/scrap { Scrap, scraps_in }
 import ../rules/typist { expand }
 
@@ -16,11 +16,9 @@ with test_tabs
 // Monday's letter, with each word cut to two letters. It was taken with a lesson that leaves "a"
 // without a scrap, and one that shortens the scrap for "trombones".
 fn hasty_sheet(day: Day) -> Sheet {
-  var notebook = Notebook()
-  _ = notebook.teach(Lesson { scrap: "a", word: "accounts" })
-  _ = notebook.teach(Lesson { scrap: "z", word: "trombones" })
+  notebook = notebook_of([("a", "accounts"), ("z", "trombones")])
   pad = scraps_in(monday).map(word => word.first_bytes(2)).join(" ")
-  Sheet { day, tokens: tokens_of(monday), scraps: scraps_in(pad), notebook }
+  Sheet { ..sheet_of(day, monday, pad), notebook }
 }
 
 // Each old lesson may be forgotten, and each new one gives a suggested scrap to some other word.
@@ -87,9 +85,7 @@ test "a row of the table says that it's taught exactly when it's in the notebook
 test "every scrap that's suggested on the payslip's letters works, whatever was taught later" {
   set_time_limit(120s)
   sheet = hasty_sheet(:friday)
-  sheets = json.encode(Day.all.map(hasty_sheet))
-  tab = open_week()
-  tab.store(:local, "career", `{"week":{"seed":2,"pace":"stride","sheets":` + sheets + "}}")
+  tab = open_saved(saved_career(Day.all.map(hasty_sheet)))
 
   for seed in 0..10 {
     notebook = draw_later_notebook(seed, sheet)
@@ -102,9 +98,7 @@ test "every scrap that's suggested on the payslip's letters works, whatever was 
 test "every scrap that's suggested on a reopened letter works, whatever was taught since" {
   set_time_limit(120s)
   sheet = hasty_sheet(:monday)
-  saved = `{"week":{"seed":2,"pace":"stride","sheets":[` + json.encode(sheet) + "]}}"
-  tab = open_week()
-  tab.store(:local, "career", saved)
+  tab = open_saved(saved_career([sheet]))
 
   for seed in 0..10 {
     notebook = draw_later_notebook(seed, sheet)
