@@ -108,14 +108,6 @@ pub fn expect_table_fits(tab: BrowserTab, rows: Int) {
   }
 }
 
-// Layout is in fractions of a pixel, and a word's box has up to 4 that are blank on each side.
-pub fn is_inside(inner: BoundingBox, outer: BoundingBox) -> Bool {
-  inner.x > outer.x - 4.0
-    and inner.y > outer.y - 1.0
-    and inner.x + inner.width < outer.x + outer.width + 4.0
-    and inner.y + inner.height < outer.y + outer.height + 1.0
-}
-
 pub type Pointer = mouse | finger
 
 // Presses a point of the window, whatever has come to be there.
@@ -137,4 +129,40 @@ pub fn press_at(tab: BrowserTab, point: (F64, F64), pointer: Pointer) {
 
 pub fn middle_of(box: BoundingBox) -> (F64, F64) {
   (box.x + box.width / 2.0, box.y + box.height / 2.0)
+}
+
+// Monday's dictation, four seconds in.
+pub fn start_monday(width: Int, height: Int, has_touch_screen: Bool = false) -> BrowserTab {
+  tab = open_saved(saved_career(), has_touch_screen: has_touch_screen)
+  tab.resize(width, height)
+  tab.set_frame_rate(4)
+  tab.click("Take the letter")
+  wait(4s)
+  tab
+}
+
+// Unlike `type`, this leaves the focus, the player's place and the scrolling to the page.
+pub fn write(tab: BrowserTab, text: Str) {
+  for c in text.chars {
+    tab.press(if c == ' ' { "space" } else { "{c}" })
+  }
+}
+
+pub type Interruption = escape_key | tab_key | pause_button | tap_on_bubble | click_on_title
+
+pub fn pause(tab: BrowserTab, interruption: Interruption) {
+  match interruption {
+    :escape_key => tab.press("escape")
+    :tab_key => tab.press("tab")
+    :pause_button => tab.click("Pause")
+    :tap_on_bubble => tab.tap(css(".bubble"))
+    :click_on_title => tab.click(css("h1"))
+  }
+
+  expect tab.is_disabled("Your pad")
+}
+
+pub fn expect_full_pay(tab: BrowserTab) {
+  tab.click("Skip to the end")
+  expect tab.is_visible("29 of 29 words right") and tab.texts(css(".total dd")) == ["$0.58"]
 }

@@ -1,56 +1,30 @@
-// Pausing a dictation and carrying on. These need a real layout, so most of them run in Chromium.
+// Pausing a dictation and carrying on. in_sight.tests has what can be seen after a pause.
 import test_tabs { BoundingBox, BrowserTab, becomes_true, css, role, wait }
-import ../helpers { Pointer, is_inside, middle_of, monday, open_saved, open_week, press_at }
-import ../rules/letter { compose }
+import ../helpers {
+  Interruption, Pointer, expect_full_pay, middle_of, monday, open_week, pause, press_at,
+  start_monday, write,
+}
 import ../rules/samples { saved_career }
 import ../rules/scrap { scraps_in }
-import ../rules/timetable { Timetable }
 
 with test_tabs
 
-// Monday's dictation, four seconds in.
-fn start_monday(width: Int, height: Int, has_touch_screen: Bool = false) -> BrowserTab {
-  tab = open_saved(saved_career(), has_touch_screen: has_touch_screen)
-  tab.resize(width, height)
-  tab.set_frame_rate(4)
+test "a pause stops the clock, hides his words and locks the pad" {
+  tab = open_week()
   tab.click("Take the letter")
-  wait(4s)
-  tab
-}
-
-// Unlike `type`, this leaves the focus, the player's place and the scrolling to the page.
-fn write(tab: BrowserTab, text: Str) {
-  for c in text.chars {
-    tab.press(if c == ' ' { "space" } else { "{c}" })
-  }
-}
-
-fn window_of(width: Int, height: Int) -> BoundingBox {
-  BoundingBox { x: 0.0, y: 0.0, width: F64(width), height: F64(height) }
-}
-
-fn expect_words_in_sight(tab: BrowserTab, window: BoundingBox) {
-  (words, pad) = (tab.bounding_boxes(css(".word")), tab.bounding_box("Your pad"))
-  expect words.filter(word => not is_inside(word, window) or word.overlaps(pad)) == []
-}
-
-type Interruption = escape_key | tab_key | pause_button | tap_on_bubble | click_on_title
-
-fn pause(tab: BrowserTab, interruption: Interruption) {
-  match interruption {
-    :escape_key => tab.press("escape")
-    :tab_key => tab.press("tab")
-    :pause_button => tab.click("Pause")
-    :tap_on_bubble => tab.tap(css(".bubble"))
-    :click_on_title => tab.click(css("h1"))
+  wait(3500ms)
+  tab.type("Your pad", "dr ")
+  match each("key", "button", "blur") {
+    "key" => tab.press("escape")
+    "button" => tab.click("Pause")
+    else => tab.click(css("h1"))
   }
 
-  expect tab.is_disabled("Your pad")
-}
-
-fn expect_full_pay(tab: BrowserTab) {
-  tab.click("Skip to the end")
-  expect tab.is_visible("29 of 29 words right") and tab.texts(css(".total dd")) == ["$0.58"]
+  wait(5m)
+  expect tab.count(css(".word")) == 0 and tab.is_disabled("Your pad")
+  tab.click("Carry on")
+  expect tab.texts(css(".word")) == ["Dear", "Captain"]
+  expect tab.is_focused("Your pad") and tab.value("Your pad") == "dr "
 }
 
 test "he stops in mid-stride for a pause, and Pause is greyed out" {
@@ -61,68 +35,6 @@ test "he stops in mid-stride for a pause, and Pause is greyed out" {
   expect tab.texts(css(".bubble")) == ["Well? I haven't got all day."]
   expect tab.name_of(role(:img)).starts_with("Mr Bellows has stopped in mid-stride.")
   expect tab.is_disabled("Pause")
-}
-
-test "after a pause in a short window, the rest of the letter can be taken with no scrolling" {
-  set_time_limit(120s)
-  (width, height) = each((740, 340), (844, 390), (568, 320), (320, 320))
-  window = window_of(width, height)
-  tab = start_monday(width, height)
-  write(tab, "dear captain ")
-  if each("keys", "touch") == "keys" {
-    tab.press("escape")
-    tab.press("enter")
-  } else {
-    tab.tap(css(".bubble"))
-    wait(1s)
-    tab.tap("Carry on")
-  }
-
-  expect_words_in_sight(tab, window)
-  expect is_inside(BoundingBox { ..tab.bounding_box("Your pad"), height: 28.0 }, window)
-
-  timetable = Timetable(compose(2, :monday), 60)
-  words = scraps_in(monday)
-  var now = 4000
-  for at in 2..words.size {
-    // The page's clock loses a frame or so at each start.
-    while timetable.spoken(now - 750) <= at {
-      wait(500ms)
-      now += 500
-    }
-
-    tab.paste("Your pad", "{words[at]} ")
-    expect_words_in_sight(tab, window)
-  }
-
-  tab.press("enter")
-  expect_full_pay(tab)
-}
-
-// The widths are those on each side of a change in the layout, where his bubble is at its largest.
-test "his words and the pad are in sight on carrying on, wherever the page was scrolled" {
-  set_time_limit(120s)
-  width = each(320, 401, 700, 701, 1099, 1100)
-  tab = start_monday(width, 320, has_touch_screen: true)
-  for height in [320, 360, 400, 440, 480, 560] {
-    window = window_of(width, height)
-    for interruption in Interruption.all {
-      pause(tab, interruption)
-      tab.resize(width, height)
-      if interruption == :escape_key { tab.scroll_by(css(".stage"), 0.0, -1000.0) }
-      if interruption == :tab_key { tab.scroll_by(css(".pad footer"), 0.0, 1000.0) }
-      tab.press("enter")
-      expect_words_in_sight(tab, window)
-      expect is_inside(tab.bounding_box("Your pad"), window)
-    }
-
-    // Nor does reaching for the buttons under the pad hide his words.
-    tab.press("enter")
-    tab.scroll_by(css(".pad footer"), 0.0, 1000.0)
-    expect_words_in_sight(tab, window)
-    expect is_inside(tab.bounding_box(css(".bubble")), window)
-    expect is_inside(tab.bounding_box("Pause"), window)
-  }
 }
 
 // Monday in full, as a player would write it.
