@@ -11,22 +11,6 @@ test "the page opens in the office" {
   expect tab.is_checked("Stride")
 }
 
-test "scraps can be tried on the typist, who gives her reasons" {
-  tab = open_tab("/")
-  expect tab.texts(css("output")) == ["thank you for your custard"]
-  expect tab.is_visible(
-    "“cust” fits 5 words. Commonest first: custard, circumstances, custom, customer, customers."
-  )
-
-  tab.type("You write", "Cstmrs")
-  expect tab.texts(css("output")) == ["customers"]
-  expect tab.is_visible("Only one word that she knows fits “cstmrs”.")
-
-  tab.type("You write", "t qzx")
-  expect tab.texts(css("output")) == ["the qzx"]
-  expect tab.is_visible("She knows no word like “qzx”, so she copies it out.")
-}
-
 test "the sound stays off once it's muted" {
   tab = open_tab("/")
   expect tab.attribute("Mute", "aria-pressed") == "false"

@@ -22,14 +22,6 @@ test "a scrap can be taught from the table, which doesn't change the typed page"
   expect tab.texts(css(".total dd")) == ["$0.58"]
 }
 
-test "a suggestion that a new lesson spoils or beats is brought up to date" {
-  tab = open_week()
-  take_letter(tab, untidy_pad)
-  teach(tab, "dpm", "dumpling")
-  teach(tab, "k", "captain")
-  expect tab.texts(css(".suggestion")) == ["capi now k", "dpm now dtm", "csor"]
-}
-
 test "a scrap that's already taken isn't taught, and she says why" {
   tab = open_week()
   teach(tab, "cust", "custard")
@@ -49,13 +41,6 @@ test "the table has every misreading, even when each word is misread in the same
   take_letter(tab, "qzx ".repeat(29))
   expect tab.count(css(".misread")) == 29
   expect tab.texts(css("tbody tr:has(button) > :first-child")) == scrap.scraps_in(monday)
-}
-
-test "the letter itself doesn't go on suggesting a scrap that a new lesson has spoiled" {
-  tab = open_week()
-  take_letter(tab, untidy_pad)
-  teach(tab, "dpm", "deposit")
-  expect tab.texts(css(".misread .shortest")) == ["capi", "dpm now dtm", "csor"]
 }
 
 test "a scrap that works again once a lesson is forgotten isn't said to be taught" {
@@ -98,25 +83,6 @@ test "the easy scrap is the whole word if there's nowhere to stop" {
   expect tab.texts(css(".easy")) == ["your", "requires", "forem"]
 }
 
-test "an easy scrap is brought up to date when a lesson spoils it, or is forgotten" {
-  set_time_limit(120s)
-  tab = open_week()
-  teach(tab, "requires", "railway")
-  take_letter(tab, clipped_pad)
-  expect tab.texts(css(".easy")) == ["your", "no easy scrap", "forem"]
-  if each(false, true) {
-    tab.reload()
-    tab.click("Read Monday's letter")
-  }
-
-  tab.click("Forget requires")
-  teach(tab, "your", "yours")
-  teach(tab, "forem", "forest")
-  expect tab.texts(css(".easy"))
-    == ["your now no easy scrap", "none now requires", "forem now forema"]
-  expect tab.texts(css(".easy del")) == ["your", "none", "forem"]
-}
-
 test "every easy scrap and button under a letter is in sight, from 320 pixels wide" {
   set_time_limit(120s)
   tab = open_week()
@@ -124,7 +90,7 @@ test "every easy scrap and button under a letter is in sight, from 320 pixels wi
   expect_table_fits(tab, 7)
 }
 
-test "they're in sight with the longest words and scraps too" {
+test "a letter's easy scraps and buttons are in sight with the longest words and scraps" {
   set_time_limit(120s)
   tab = open_after_widest_letter()
   tab.click("Read Monday's letter")

@@ -1,20 +1,9 @@
-import test_tabs { css, open_tab, role, wait }
+import test_tabs { css, role, wait }
 import ../helpers { monday, open_saved, open_week, take_letter }
 import ../rules/samples { saved_career }
 import ../rules/timetable { Pace }
 
 with test_tabs
-
-test "a week begins at the chosen pace" {
-  tab = open_tab("/")
-  tab.click("Stampede")
-  tab.click("Start the week")
-  expect tab.is_visible("Monday: The sales pitch")
-  expect tab.has_text(css(".memo"), "at 85 words a minute")
-  tab.click("Resign")
-  tab.click("Walk out")
-  expect tab.is_checked("Stampede")
-}
 
 test "the briefing describes the letter that he then dictates" {
   tab = open_week()

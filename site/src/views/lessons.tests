@@ -71,13 +71,6 @@ test "a lesson from another tab doesn't reach a letter that has begun" {
   expect tab.texts(css(".typed")) == ["custard"]
 }
 
-test "a damaged notebook is treated as blank" {
-  tab = open_week()
-  tab.store(:local, "notebook", `{"lessons":[{"scrap":"","word":"x"}]}`)
-  tab.reload()
-  expect tab.is_visible("0 of 5")
-}
-
 test "an apostrophe is passed over in a scrap that's tried or taught, and a hyphen isn't" {
   tab = open_week()
   tab.type("You write", "rec'd ' dep’t")

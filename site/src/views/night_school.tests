@@ -245,7 +245,7 @@ test "every slip's easy scrap and button is in sight, from 320 pixels wide" {
   expect_table_fits(open_school(), 8)
 }
 
-test "they're in sight with the longest words and scraps too" {
+test "the slips' easy scraps and buttons are in sight with the longest words and scraps" {
   set_time_limit(120s)
   tab = open_after_widest_letter()
   tab.click("Night school")

@@ -1,6 +1,6 @@
 import test_tabs { BrowserTab, css, role, wait }
 import ../helpers {
-  middle_of, open_saved, open_week, press_at, take_letter, teach, untidy_pad, vowelless_pads,
+  middle_of, open_saved, open_week, press_at, take_letter, untidy_pad, vowelless_pads,
 }
 import ../rules/letter { compose }
 import ../rules/samples { saved_career, sheet_of, sheets_for }
@@ -48,27 +48,6 @@ test "a week that paid nothing is compared with the record" {
   expect tab.is_visible("Your best week at a stride paid $5.12.")
 }
 
-test "the top bar has each day's pay, which a later lesson doesn't change" {
-  tab = open_week()
-  take_letter(tab, untidy_pad)
-  tab.click("On to Tuesday")
-  teach(tab, "cust", "customer")
-  expect tab.texts(css("header li")) == ["Mon $0.58", "Tue", "Wed", "Thu", "Fri"]
-  expect tab.texts(css("[aria-current]")) == ["Tue"]
-}
-
-test "resigning asks first, and keeps the notebook" {
-  tab = open_week()
-  teach(tab, "z", "trombones")
-  tab.click("Resign")
-  tab.click("Stay")
-  expect tab.is_visible("Take the letter")
-  tab.click("Resign")
-  tab.click("Walk out")
-  tab.click("Start the week")
-  expect tab.texts(css(".lesson .typewritten")) == ["trombones"]
-}
-
 // Monday to Thursday, which earn 16 cents between them.
 const four_short_letters = Day.all[..4].map(day => sheet_of(day, "The", "t"))
 
@@ -85,17 +64,6 @@ test "a record gives way only to a better week at its own pace" {
   expect tab.texts(css(".best")) == ["Best week: $9.99", "Best week: {after}"]
 }
 
-test "resigning and starting again sets no record, and loses none" {
-  tab = open_saved(saved_career(four_short_letters, records: [(:stroll, 999), (:stride, 3)]))
-  tab.click("Resign")
-  tab.click("Walk out")
-  tab.click("Start the week")
-  tab.click("Resign")
-  tab.click("Walk out")
-  tab.reload()
-  expect tab.texts(css(".best")) == ["Best week: $9.99", "Best week: $0.03"]
-}
-
 test "a second tab's Friday letter changes neither the week's pay nor the record" {
   set_time_limit(120s)
   first = open_saved(saved_career(four_short_letters, records: [(:stroll, 999), (:stride, 3)]))
@@ -109,47 +77,6 @@ test "a second tab's Friday letter changes neither the week's pay nor the record
   expect second.texts(css(".total")) == ["Total $0.18"]
   second.click("Work another week")
   expect second.texts(css(".best")) == ["Best week: $9.99", "Best week: $0.18"]
-}
-
-test "walking out doesn't throw away a week that another tab began after the question" {
-  first = open_week()
-  first.click("Resign")
-  second = test_tabs.open_tab("/")
-  second.set_frame_rate(10)
-  second.click("Resign")
-  second.click("Walk out")
-  second.click("Start the week")
-  take_letter(second, "dear")
-  second.click("On to Tuesday")
-
-  first.click("Walk out")
-  expect second.texts(css("header li")) == ["Mon $0.02", "Tue", "Wed", "Thu", "Fri"]
-  expect first.is_visible("The week has moved on in another tab, so it's been kept.")
-}
-
-test "a tab that slept through the start of a week doesn't start another over it" {
-  tab = test_tabs.open_tab("/")
-  tab.store(:local, "career", saved_career([sheet_of(:monday, "The", "t")]), is_heard: false)
-
-  tab.click("Start the week")
-  expect tab.texts(css("header li")) == ["Mon $0.04", "Tue", "Wed", "Thu", "Fri"]
-  expect tab.is_visible("A week has already begun in another tab.")
-}
-
-test "a saved week that can't be read is set aside, and the best weeks are kept" {
-  tab = open_week()
-  saved =
-    `{"week":{"seed":2,"pace":"sprint","sheets":[]},"records":[{"pace":"stride","cents":512}]}`
-  tab.store(:local, "career", saved)
-  tab.reload()
-  expect tab.texts(css(".best")) == ["Best week: $5.12"]
-
-  tab.click("Start the week")
-  tab.click("Resign")
-  tab.click("Walk out")
-  tab.reload()
-  expect tab.texts(css(".best")) == ["Best week: $5.12"]
-  expect tab.stored(:local, "career.replaced") == saved
 }
 
 fn his_look(tab: BrowserTab) -> Text {

@@ -29,6 +29,22 @@ test "a week that's set aside is named until another is started" {
   expect notices(tab) == []
 }
 
+test "a saved week that can't be read is set aside, and the best weeks are kept" {
+  tab = open_week()
+  saved =
+    `{"week":{"seed":2,"pace":"sprint","sheets":[]},"records":[{"pace":"stride","cents":512}]}`
+  tab.store(:local, "career", saved)
+  tab.reload()
+  expect tab.texts(css(".best")) == ["Best week: $5.12"]
+
+  tab.click("Start the week")
+  tab.click("Resign")
+  tab.click("Walk out")
+  tab.reload()
+  expect tab.texts(css(".best")) == ["Best week: $5.12"]
+  expect tab.stored(:local, "career.replaced") == saved
+}
+
 test "a notebook that's set aside is named until she's taught again, and the week goes on" {
   tab = open_saved(sound_career, notebook: bad_notebook)
   expect notices(tab) == [notebook_notice] and tab.is_visible("Monday: The sales pitch")
@@ -36,6 +52,13 @@ test "a notebook that's set aside is named until she's taught again, and the wee
   expect notices(tab) == []
   tab.click("Forget z")
   expect notices(tab) == []
+}
+
+test "a damaged notebook is treated as blank" {
+  tab = open_week()
+  tab.store(:local, "notebook", `{"lessons":[{"scrap":"","word":"x"}]}`)
+  tab.reload()
+  expect tab.is_visible("0 of 5")
 }
 
 test "best weeks that are set aside are named, and don't take the week with them" {

@@ -1,7 +1,23 @@
-import test_tabs { css }
+import test_tabs { css, open_tab }
 import ../helpers { open_week }
 
 with test_tabs
+
+test "scraps can be tried on the typist, who gives her reasons" {
+  tab = open_tab("/")
+  expect tab.texts(css("output")) == ["thank you for your custard"]
+  expect tab.is_visible(
+    "“cust” fits 5 words. Commonest first: custard, circumstances, custom, customer, customers."
+  )
+
+  tab.type("You write", "Cstmrs")
+  expect tab.texts(css("output")) == ["customers"]
+  expect tab.is_visible("Only one word that she knows fits “cstmrs”.")
+
+  tab.type("You write", "t qzx")
+  expect tab.texts(css("output")) == ["the qzx"]
+  expect tab.is_visible("She knows no word like “qzx”, so she copies it out.")
+}
 
 test "she says how many words she knows, and then the commonest six that fit a scrap" {
   tab = open_week()

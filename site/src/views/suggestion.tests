@@ -1,8 +1,8 @@
-// What a marked letter and its table say once the notebook has changed.
+// What's suggested on a marked letter and in its table, once the notebook has changed.
 import json
 import random
 import test_tabs { BrowserTab, css, role }
-import ../helpers { monday, open_saved, open_week, take_letter }
+import ../helpers { clipped_pad, monday, open_saved, open_week, take_letter, teach, untidy_pad }
 import ../rules/career { Sheet }
 import ../rules/layout { misreadings }
 import ../rules/marking { Misreading }
@@ -10,8 +10,43 @@ import ../rules/notebook { Lesson, Notebook }
 import ../rules/samples { notebook_of, saved_career, sheet_of }
 import ../rules/scrap { Scrap, scraps_in }
 import ../rules/typist { expand }
+import ../rules/phrases { Day }
 
 with test_tabs
+
+test "a suggestion that a new lesson spoils or beats is brought up to date" {
+  tab = open_week()
+  take_letter(tab, untidy_pad)
+  teach(tab, "dpm", "dumpling")
+  teach(tab, "k", "captain")
+  expect tab.texts(css(".suggestion")) == ["capi now k", "dpm now dtm", "csor"]
+}
+
+test "the letter itself doesn't go on suggesting a scrap that a new lesson has spoiled" {
+  tab = open_week()
+  take_letter(tab, untidy_pad)
+  teach(tab, "dpm", "deposit")
+  expect tab.texts(css(".misread .shortest")) == ["capi", "dpm now dtm", "csor"]
+}
+
+test "an easy scrap is brought up to date when a lesson spoils it, or is forgotten" {
+  set_time_limit(120s)
+  tab = open_week()
+  teach(tab, "requires", "railway")
+  take_letter(tab, clipped_pad)
+  expect tab.texts(css(".easy")) == ["your", "no easy scrap", "forem"]
+  if each(false, true) {
+    tab.reload()
+    tab.click("Read Monday's letter")
+  }
+
+  tab.click("Forget requires")
+  teach(tab, "your", "yours")
+  teach(tab, "forem", "forest")
+  expect tab.texts(css(".easy"))
+    == ["your now no easy scrap", "none now requires", "forem now forema"]
+  expect tab.texts(css(".easy del")) == ["your", "none", "forem"]
+}
 
 // Monday's letter, with each word cut to two letters. It was taken with a lesson that leaves "a"
 // without a scrap, and one that shortens the scrap for "trombones".
