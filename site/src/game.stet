@@ -2,10 +2,11 @@
 import storage
 import widgets/toasts
 import ./rules/advice { Advice }
-import ./rules/career { Career, Sheet, Week, read_career }
+import ./rules/career { Career, Sheet, Week }
 import ./rules/letter { Token, compose }
 import ./rules/notebook { Lesson, Notebook, Refusal }
 import ./rules/phrases { Day }
+import ./rules/save { read_career }
 import ./rules/scrap { scraps_in }
 import ./rules/timetable { Pace }
 

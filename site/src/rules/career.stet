@@ -26,7 +26,7 @@ pub fn Sheet.entries(self) -> List<Entry> {
   mark(@tokens, @scraps, @notebook)
 }
 
-fn Sheet.pairs(self) -> List<Pair> { pairs_for(@tokens, @scraps, @notebook) }
+pub fn Sheet.pairs(self) -> List<Pair> { pairs_for(@tokens, @scraps, @notebook) }
 
 fn Sheet.cents(self) -> Int {
   claim result == pay_for(mark(@tokens, @scraps, @notebook))
@@ -95,49 +95,14 @@ pub Career is Json
 
 pub fn Career.new() -> Career { Career {} }
 
-data JustWeek { week: Week? = none }
-JustWeek is Json
-
-data JustRecords { records: List<Payday> = [] }
-JustRecords is Json
-
-data JustLedger { ledger: Ledger }
-JustLedger is Json
-
-// A save from before night school has no ledger, and nothing is wrong with it.
-data LedgerIfAny { ledger: Ledger = Ledger() }
-LedgerIfAny is Json
-
-data JustPace { last_pace: Pace }
-JustPace is Json
-
-pub fn is_week_readable(saved: Str) -> Bool { json.try_decode<JustWeek>(saved) is not none }
-
-pub fn are_records_readable(saved: Str) -> Bool { json.try_decode<JustRecords>(saved) is not none }
-
-pub fn is_ledger_readable(saved: Str) -> Bool { json.try_decode<LedgerIfAny>(saved) is not none }
-
-// If the week, the best weeks or the ledger can't be read, it's set aside without the others.
-pub fn read_career(saved: Str) -> Career? {
-  ledger = json.try_decode<JustLedger>(saved)?.ledger
-  if ledger is none and not is_week_readable(saved) and not are_records_readable(saved) {
-    return none
-  }
-
-  career = json.try_decode<Career>(saved) else Career {
-    week: json.try_decode<JustWeek>(saved)?.week,
-    last_pace: json.try_decode<JustPace>(saved)?.last_pace else :stride,
-    records: json.try_decode<JustRecords>(saved)?.records else [],
-    ledger: Ledger(),
-  }
-
-  Career { ..career, ledger: ledger else ledger_of(career.week?.sheets else []) }
-}
-
-fn ledger_of(sheets: [Sheet]) -> Ledger {
-  var ledger = Ledger()
-  for sheet in sheets { ledger.enter(sheet.pairs()) }
-  ledger
+// For save.stet, which reads a saved career a part at a time.
+pub fn Career.from_parts(
+  take week: Week?,
+  last_pace: Pace,
+  take records: List<Payday>,
+  take ledger: Ledger,
+) -> Career {
+  Career { week, last_pace, records, ledger }
 }
 
 pub fn Career.best_cents(self, pace: Pace) -> Int? {

@@ -1,6 +1,6 @@
 // The notebooks, sheets and saved careers that tests start from.
 import json
-import ./career { Payday, Sheet }
+import ./career { Career, Payday, Sheet }
 import ./ledger { Jotting }
 import ./letter { compose, tokens_of }
 import ./notebook { Lesson, Notebook }
@@ -26,6 +26,13 @@ pub fn sheets_for(pads: [Text]) -> List<Sheet> {
     day = Day.all[at]
     Sheet { day, tokens: compose(2, day), scraps: scraps_in(pads[at]), notebook: Notebook() }
   })
+}
+
+// Leaves any week that's under way, and works one in which each letter is the word "The".
+pub fn work_week(edit career: Career, pace: Pace, pad: Str) {
+  if copy career.week is some(last) { expect career.leave_week(last) }
+  expect career.start_week(1, pace)
+  for day in Day.all { expect career.file(1, sheet_of(day, "The", pad)) }
 }
 
 // A sound save, of a week that has those letters so far. Each record is a pace and its best week's
