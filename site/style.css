@@ -14,6 +14,7 @@
   --brass: #e9c271;
   --rule: #ddd2b4;
   --lift: 0 10px 26px rgb(0 0 0 / 0.32);
+  --sheet-gap: 16px;
   --serif: Georgia, "Iowan Old Style", "Liberation Serif", serif;
   --typewriter: "Courier Prime", "Courier New", "Liberation Mono", monospace;
   --font-heading: var(--serif);
@@ -35,14 +36,11 @@ body { background: none; }
   background: none;
 }
 
-/* A dictation needs all of a short window, as dictation.css explains. */
-@media (max-height: 480px) { .office:has(.speech) { padding-bottom: 6px; } }
-
 /* The look's grays are too cold for this paper. */
 .office { --secondary: #e9dfc3; --muted: #f1e9d2; --accent: #f1e9d2; --border: var(--rule); }
 
-.office main, .column { display: grid; grid-template-columns: minmax(0, 1fr); gap: 16px; align-content: start; }
-.thirds { display: grid; grid-template-columns: repeat(auto-fit, minmax(min(300px, 100%), 1fr)); gap: 16px; }
+.office main, .column { display: grid; grid-template-columns: minmax(0, 1fr); gap: var(--sheet-gap); align-content: start; }
+.thirds { display: grid; grid-template-columns: repeat(auto-fit, minmax(min(300px, 100%), 1fr)); gap: var(--sheet-gap); }
 
 /* A piece of paper on the desk. */
 .sheet {
@@ -66,7 +64,7 @@ body { background: none; }
 button.large { width: 100%; min-height: 46px; margin-top: auto; font-size: 1.05rem; }
 
 /* A letter, with a narrower column beside it and perhaps a table below. */
-.spread { display: grid; grid-template-columns: minmax(0, 1fr); gap: 16px; align-items: start; outline: 0; }
+.spread { display: grid; grid-template-columns: minmax(0, 1fr); gap: var(--sheet-gap); align-items: start; outline: 0; }
 
 @media (min-width: 900px) {
   .spread { grid-template: auto 1fr / minmax(0, 1fr) 400px; }

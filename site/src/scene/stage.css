@@ -17,9 +17,6 @@
 }
 .bubble > :global(p) { text-align: center; }
 
-/* In a short window, writing scrolls the page. The drawing then slides away under his words. */
-.bubble:has(> :global(.speech)) { position: sticky; top: 0; }
-
 /* The height never drops below the drawing's own, so its top, with the bubble's tail, isn't cropped. */
 svg {
   display: block;

@@ -161,3 +161,17 @@ test "his words and the pad are in sight on carrying on, wherever the page was s
     expect is_inside(tab.bounding_box("Pause"), window)
   }
 }
+
+// dictation.css adds up these same parts to find the pad's height.
+test "the tallest bubble and all that's below the drawing just fill the shortest window" {
+  set_time_limit(120s)
+  tab = start_monday(320, 320, has_touch_screen: true)
+  heights = [320, 401, 700, 701, 1099, 1100].map(width => {
+    tab.resize(width, 320)
+    (page, stage) = (tab.bounding_box(css("html")), tab.bounding_box(css(".stage")))
+    below_drawing = page.y + page.height - (stage.y + stage.height)
+    tab.bounding_box(css(".bubble")).height + below_drawing
+  })
+
+  expect heights.all(height => height <= 320.0) and heights.any(height => height > 318.0)
+}
