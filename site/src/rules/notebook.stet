@@ -12,6 +12,14 @@ pub Lesson is Json
 
 pub type Refusal = full | taken(word: Text)
 
+// What to tell the player who tried to teach her `scrap`.
+pub fn Refusal.explain(self, scrap: Str) -> Text {
+  match self {
+    :full => "Her notebook is full. Have her forget something first."
+    :taken(word) => "“{scrap}” already means “{word}”. Have her forget that first."
+  }
+}
+
 // `pins` has the scraps of the lessons that night school's advice has to keep.
 pub type Notebook { pub readonly lessons: List<Lesson> = [], pub readonly pins: List<Scrap> = [] }
   claim @lessons.size <= max_lessons

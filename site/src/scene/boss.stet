@@ -1,4 +1,5 @@
 // Mr Bellows. He's drawn facing right with his feet at the origin, and boss.css moves him.
+import ../rules/tally { Grade }
 
 pub table Mood | description: Str {
   waiting      | "stands by"
@@ -6,6 +7,12 @@ pub table Mood | description: Str {
   interrupted  | "has stopped in mid-stride"
   pleased      | "beams"
   furious      | "is red in the face"
+}
+
+pub table mood_for(grade: Grade) -> Mood {
+  :framed or :signed => :pleased
+  :sent_anyway       => :waiting
+  :retype or :burn   => :furious
 }
 
 pub view Boss(mood: Mood) {

@@ -1,7 +1,5 @@
 /* The letter's column is too narrow for the table, so it runs under the wages too. */
 section { --row-background: var(--paper); grid-column: 1 / -1; }
-.handwriting { font-size: 1.1rem; }
-.handwriting, .typewritten { overflow-wrap: anywhere; white-space: normal; }
 
 /* In a narrower window, the rows are cards. */
 @media (width > 768px) {

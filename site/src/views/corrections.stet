@@ -1,15 +1,11 @@
 // A letter's misreadings as a table, from which a scrap can be taught with one click.
 import fields
 import extra/data_table
-import widgets/toasts
-import ../game
 import ../rules/easy { easy_scrap }
 import ../rules/marking { Misreading }
-import ../rules/notebook { Lesson, Notebook }
+import ../rules/notebook { Notebook }
 import ../rules/scrap { Scrap, Word }
-import ../rules/typist { expand }
-import ./lessons { explain }
-import ./suggestion { EasySuggestion, Suggestion }
+import ./misreading_cell { MisreadingCell }
 
 data Correction { id: Text, said: Word, wrote: Scrap, typed: Text, shortest: Text?, easy: Text? }
 Correction is fields.Fields
@@ -33,18 +29,14 @@ pub view Corrections(misreadings: [Misreading], notebook: Notebook) {
     <h2>"What went wrong"</h2>
     <data_table.Table table={@table} label="Misreadings">
       view cell(row, field) {
-        match field {
-          "said" => "{row.said}"
-          "wrote" => <span class="handwriting">{row.wrote}</span>
-          "typed" => <span class="typewritten">{row.typed}</span>
-          "shortest" => <span class="suggestion handwriting">
-            <Suggestion word={row.said} was={row.shortest}/>
-          </span>
-          "easy" => <span class="easy handwriting">
-            <EasySuggestion word={row.said} was={row.easy}/>
-          </span>
-          else => <TeachButton lesson={Lesson { scrap: row.wrote, word: row.said }}/>
-        }
+        <MisreadingCell
+          field={field}
+          said={row.said}
+          wrote={row.wrote}
+          typed={row.typed}
+          earlier_shortest={:in_letter(row.shortest)}
+          earlier_easy={:in_letter(row.easy)}
+        />
       }
     </data_table.Table>
   </section>
@@ -59,25 +51,4 @@ fn correction(at: Int, misreading: Misreading, notebook: Notebook) -> Correction
     shortest: misreading.shortest,
     easy: easy_scrap(misreading.token.word, notebook),
   }
-}
-
-pub view TeachButton(lesson: Lesson) {
-  fn teach() {
-    refusal = game.teach(lesson) else return
-    toasts.show(explain(refusal, lesson.scrap), kind: :warning)
-  }
-
-  live is_taught = game.notebook.lessons.has(lesson)
-
-  // She may guess it by herself, if the lesson that misled her has been forgotten.
-  live is_known = expand(lesson.scrap, game.notebook) == lesson.word
-
-  <button
-    class="small"
-    disabled={@is_known}
-    aria-label="Teach her {lesson.scrap} for {lesson.word}"
-    on.click={teach()}
-  >
-    if @is_taught { "Taught" } else if @is_known { "Works now" } else { "Teach it" }
-  </button>
 }

@@ -5,8 +5,8 @@ import ../rules/layout { misreadings, text_of, worst_howler }
 import ../rules/letter { capitalized }
 import ../rules/marking { Entry }
 import ../rules/phrases { Day }
-import ../rules/tally { Grade, Tally, dollars, tally }
-import ../scene/boss { Mood }
+import ../rules/tally { Tally, dollars, tally }
+import ../scene/boss { mood_for }
 import ../scene/stage { Stage }
 import ../sound
 import ./corrections { Corrections }
@@ -95,12 +95,6 @@ view PadBeingRead(entries: [Entry], current: Int, on.skip) {
       }
     </p>
   </section>
-}
-
-pub table mood_for(grade: Grade) -> Mood {
-  :framed or :signed => :pleased
-  :sent_anyway       => :waiting
-  :retype or :burn   => :furious
 }
 
 view Reaction(day: Day, entries: [Entry]) {

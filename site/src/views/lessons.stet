@@ -2,7 +2,7 @@
 import icons { Icon }
 import widgets/combobox
 import ../game
-import ../rules/notebook { Lesson, Refusal, max_lessons }
+import ../rules/notebook { Lesson, max_lessons }
 import ../rules/room { fit_edit }
 import ../rules/scrap { Scrap, Word, without_apostrophes }
 import ../rules/vocabulary { guess, vocabulary }
@@ -133,12 +133,5 @@ fn try_to_teach(scrap: Str, word: Str) -> Text? {
   (some(valid_scrap), some(valid_word)) = (Scrap.of(scrap), Word.of(word))
     else return "Use only the letters a to z, and one word at a time."
   refusal = try game.teach(Lesson { scrap: valid_scrap, word: valid_word })
-  explain(refusal, scrap)
-}
-
-pub fn explain(refusal: Refusal, scrap: Str) -> Text {
-  match refusal {
-    :full => "Her notebook is full. Have her forget something first."
-    :taken(word) => "“{scrap}” already means “{word}”. Have her forget that first."
-  }
+  refusal.explain(scrap)
 }

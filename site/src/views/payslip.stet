@@ -6,8 +6,8 @@ import ../game
 import ../rules/career { Sheet, Week }
 import ../rules/phrases { Day }
 import ../rules/tally { dollars, tally }
+import ../scene/boss { mood_for }
 import ../scene/stage { Stage }
-import ./finished { mood_for }
 import ./typed_letter { TypedLetter }
 
 // "Work another week" may come up under a finger that's still tapping the last screen's button.

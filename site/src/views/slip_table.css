@@ -1,10 +1,8 @@
 section { --row-background: var(--paper); outline: 0; }
 .note { color: var(--faint-ink); }
-.handwriting { font-size: 1.1rem; }
-.handwriting, .typewritten { overflow-wrap: anywhere; white-space: normal; }
 
 /* A break in an easy scrap would look like the place to stop. */
-.easy { overflow-wrap: normal; }
+section.slips :global(.easy) { overflow-wrap: normal; }
 
 /* In a narrower window the rows are cards, and a wider one has room for the usual gaps. */
 @media (768px < width < 1000px) {

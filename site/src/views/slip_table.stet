@@ -1,13 +1,9 @@
 // The slips as a table, from which a scrap can be taught with one click.
 import fields
 import extra/data_table
-import ../game
-import ../rules/easy { easy_scrap }
-import ../rules/notebook { Lesson }
 import ../rules/scrap { Scrap, Word }
-import ../rules/shortest { shortest_scrap }
 import ../rules/slips { Slip }
-import ./corrections { TeachButton }
+import ./misreading_cell { MisreadingCell }
 
 data SlipRow { said: Word, wrote: Scrap, typed: Text, times: Int, cents: Int }
 SlipRow is fields.Fields
@@ -51,18 +47,14 @@ pub view SlipTable(slips: [Slip], letters: Int) {
       <data_table.Table table={@table} label="Slips">
         view cell(row, field) {
           match field {
-            "said" => "{row.said}"
-            "wrote" => <span class="handwriting">{row.wrote}</span>
-            "typed" => <span class="typewritten">{row.typed}</span>
             "times" => "{row.times}"
             "cents" => "{row.cents}¢"
-            "shortest" => <span class="suggestion handwriting">
-              {shortest_scrap(row.said, game.notebook) else "no scrap works"}
-            </span>
-            "easy" => <span class="easy handwriting">
-              {easy_scrap(row.said, game.notebook) else "no easy scrap"}
-            </span>
-            else => <TeachButton lesson={Lesson { scrap: row.wrote, word: row.said }}/>
+            else => <MisreadingCell
+              field={field}
+              said={row.said}
+              wrote={row.wrote}
+              typed={row.typed}
+            />
           }
         }
       </data_table.Table>

@@ -5,7 +5,7 @@ import ../rules/layout { paragraphs, plain_text, text_of }
 import ../rules/marking { Entry }
 import ../rules/phrases { Day }
 import ../rules/tally { tally }
-import ./suggestion { Suggestion }
+import ./suggestion { ShortestSuggestion }
 
 // How far the typist has got: the entry that she's on, and how many of its characters are down.
 pub data Carriage { entry: Int = 0, characters: Int = 0 }
@@ -62,7 +62,7 @@ view MarkedWord(entry: Entry) {
       <span class="typed">{text_of(entry)}</span>
       <ins class="said">{misreading.token.dress(misreading.token.word)}</ins>
       <span class="shortest">
-        <Suggestion word={misreading.token.word} was={misreading.shortest}/>
+        <ShortestSuggestion word={misreading.token.word} earlier={:in_letter(misreading.shortest)}/>
       </span>
     </span>
     :missed(token) => <span class="mark missed"><ins class="said">{token.text()}</ins></span>
