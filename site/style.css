@@ -6,6 +6,7 @@
   --blotter: #1d3a39;
   --cream: #f6ecd2;
   --paper: #fbf6e6;
+  --pad-yellow: #f7f1c9;
   --bubble: #fffdf6;
   --ink: #26242a;
   --faint-ink: #676052;
@@ -58,6 +59,17 @@ body { background: none; }
 }
 .sheet h2 { margin: 0; font: bold 1.35rem / 1.25 var(--serif); letter-spacing: 0; }
 :where(.office p) { margin: 0; }
+
+/* A table on a sheet. Where it's short of room, the sheet sets --cell-padding to close up the gaps
+   between its columns. Otherwise they're data_table's own. */
+.sheet { --row-background: var(--paper); }
+.sheet tr > :not(:first-child) { padding-inline-start: var(--cell-padding, revert-layer); }
+.sheet tr > :not(:last-child) { padding-inline-end: var(--cell-padding, revert-layer); }
+
+/* A list of sums, each with its label on the left. */
+.figures { display: grid; gap: 4px; margin: 0; font-variant-numeric: tabular-nums; }
+.figures div { display: flex; justify-content: space-between; gap: 12px; }
+.figures :is(dt, dd) { margin: 0; color: inherit; font: inherit; }
 
 .handwriting { color: var(--blue-pen); font-family: var(--serif); font-style: italic; }
 .typewritten { font-family: var(--typewriter); font-weight: bold; }

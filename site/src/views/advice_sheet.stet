@@ -18,7 +18,7 @@ pub view AdviceSheet() {
     if not @has_changes { <p role="status">"There's nothing to change."</p> }
     <div>
       <h3>"The ledger would pay"</h3>
-      <dl>
+      <dl class="figures">
         <div><dt>"With your notebook"</dt><dd>{dollars(@advice.cents_before())}</dd></div>
         if @has_changes {
           <div class="advised">

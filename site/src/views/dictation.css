@@ -1,4 +1,4 @@
-.pad { --binding: 26px; position: relative; padding-top: var(--binding); background: #f7f1c9; }
+.pad { --binding: 26px; position: relative; padding-top: var(--binding); background: var(--pad-yellow); }
 
 /* The wire binding. */
 .pad::before {

@@ -1,4 +1,4 @@
-.drill { width: 100%; max-width: 560px; margin: 0 auto; background: #f7f1c9; outline: 0; }
+.drill { width: 100%; max-width: 560px; margin: 0 auto; background: var(--pad-yellow); outline: 0; }
 .call { font-size: 1.4em; }
 form { max-width: none; }
 input { font-size: 1.5rem; }

@@ -113,7 +113,7 @@ view Reaction(day: Day, entries: [Entry]) {
 view Wages(day: Day, total: Tally, is_reopened: Bool) {
   <section class="sheet">
     <h2>"{day.title}'s wages"</h2>
-    <dl>
+    <dl class="figures">
       <div>
         <dt>"{total.right} of {total.words()} words right"</dt>
         <dd>{dollars(total.wage())}</dd>

@@ -1,15 +1,10 @@
-section { --row-background: var(--paper); }
 .total { display: flex; justify-content: space-between; font-size: 1.2rem; font-weight: bold; }
 .record, .caution { color: var(--faint-ink); }
 .caution { text-align: center; }
 
 /* The table would scroll sideways. So its gaps close up, and after that its cells wrap. */
 section :global(td) { white-space: normal; }
-
-@media (max-width: 400px) {
-  section :global(tr > :not(:first-child)) { padding-inline-start: 4px; }
-  section :global(tr > :not(:last-child)) { padding-inline-end: 4px; }
-}
+@media (max-width: 400px) { section { --cell-padding: 4px; } }
 
 /* The tabs are those of a card index. */
 .copies :global([role=tablist]) { gap: 4px; margin: 0; padding: 0 10px; border: 0; box-shadow: none; }
