@@ -81,14 +81,14 @@ test "the game goes on when nothing can be saved" {
 
 test "a box for scraps takes as many letters with apostrophes as without, and no more" {
   set_time_limit(120s)
-  (box, room) = each(("You write", 60), ("Scrap", 24), ("Your pad", 1000))
+  (box, capacity) = each(("You write", 60), ("Scrap", 24), ("Your pad", 1000))
   mark = each("", "'", "‘", "’")
   tab = open_week()
   if box == "Your pad" { tab.click("Take the letter") }
-  tab.paste(box, "{mark}a".repeat(room - 1) + "{mark}b{mark}cd")
-  expect tab.value(box) == "{mark}a".repeat(room - 1) + "{mark}b{mark}"
+  tab.paste(box, "{mark}a".repeat(capacity - 1) + "{mark}b{mark}cd")
+  expect tab.value(box) == "{mark}a".repeat(capacity - 1) + "{mark}b{mark}"
 
   tab.press("e")
   tab.press("'")
-  expect tab.value(box) == "{mark}a".repeat(room - 1) + "{mark}b{mark}'"
+  expect tab.value(box) == "{mark}a".repeat(capacity - 1) + "{mark}b{mark}'"
 }

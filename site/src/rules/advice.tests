@@ -26,7 +26,7 @@ fn all_notebooks() -> List<List<Lesson>> {
   notebooks
 }
 
-// The ticket's rule, by trying them all. Returns the lessons and what they'd pay.
+// The advice as README.md gives it, by trying every notebook. Returns its lessons and their pay.
 fn best_by_trial(known: Notebook, jottings: [Jotting]) -> (List<Lesson>, Int) {
   guesses = jottings.map(jotting => type_up(jotting.scrap, Notebook()))
   pinned = known.lessons.filter(lesson => known.pins.has(lesson.scrap))

@@ -90,7 +90,7 @@ spec fn shown(entry: Entry) -> [u8] {
   match entry {
     :right(token, _) => in_place_of(token, token.word)
     :misread(misreading) => in_place_of(misreading.token, misreading.typed)
-    :stray(_, typed) => typed
+    :extra(_, typed) => typed
     :missed(_) => []
   }
 }

@@ -3,7 +3,7 @@ import json { Json }
 import ./pairing { Pair }
 import ./scrap { Scrap, Word }
 
-pub const max_letters = 10
+const max_letters = 10
 
 // A scrap, and the word that it was paired with when its letter was marked.
 pub data Jotting { word: Word, scrap: Scrap }

@@ -15,19 +15,19 @@ pub type Entry =
   | right(token: Token, scrap: Scrap)
   | misread(Misreading)
   | missed(token: Token)
-  | stray(scrap: Scrap, typed: Text)
+  | extra(scrap: Scrap, typed: Text)
 
 pub fn Entry.token(self) -> Token? {
   match self {
     :right(token, _) | :missed(token) => token
     :misread(misreading) => misreading.token
-    :stray(_, _) => none
+    :extra(_, _) => none
   }
 }
 
 pub fn Entry.scrap(self) -> Scrap? {
   match self {
-    :right(_, scrap) | :stray(scrap, _) => scrap
+    :right(_, scrap) | :extra(scrap, _) => scrap
     :misread(misreading) => misreading.scrap
     :missed(_) => none
   }
@@ -38,7 +38,7 @@ pub fn Entry.typed(self) -> Text? {
   match self {
     :right(token, _) => token.word
     :misread(misreading) => misreading.typed
-    :stray(_, typed) => typed
+    :extra(_, typed) => typed
     :missed(_) => none
   }
 }
@@ -64,7 +64,7 @@ pub fn mark(tokens: [Token], scraps: [Scrap], notebook: Notebook) -> List<Entry>
 
   // A misreading is never passed off as a missed word with an extra scrap beside it.
   claim every at in 1..result.size {
-    (result[at - 1], result[at]) is not (:missed(_), :stray(_, _)) | (:stray(_, _), :missed(_))
+    (result[at - 1], result[at]) is not (:missed(_), :extra(_, _)) | (:extra(_, _), :missed(_))
   }
 
   // If she typed only his words, in his order, then whatever was skipped, no scrap is faulted.
@@ -134,7 +134,7 @@ fn judge(pair: Pair, notebook: Notebook) -> Entry {
 
   match pair {
     :word_only(token) => :missed(token)
-    :scrap_only(scrap) => :stray(scrap, type_up(scrap, notebook))
+    :scrap_only(scrap) => :extra(scrap, type_up(scrap, notebook))
     :both(token, scrap) => {
       typed = type_up(scrap, notebook)
       if typed == token.word { return :right(token, scrap) }

@@ -10,14 +10,14 @@ fn marked(said: Str, pad: Str) -> List<Text> {
     :right(token, _) => token.word
     :misread(it) => "{it.typed} for {it.token.word}, try {it.shortest else "nothing"}"
     :missed(token) => "missed {token.word}"
-    :stray(_, typed) => "stray {typed}"
+    :extra(_, typed) => "extra {typed}"
   })
 }
 
 expect marked("Dear customer", "dear cust") == ["dear", "custard for customer, try csor"]
 
 expect marked("Dear old customer", "dear cstmr qzx")
-  == ["dear", "missed old", "customer", "stray qzx"]
+  == ["dear", "missed old", "customer", "extra qzx"]
 
 // "t" could be for either word, and she types "the", so it counts as that one.
 expect marked("to the", "t") == ["missed to", "the"]

@@ -6,7 +6,7 @@ import ./scrap { Scrap, Word }
 pub const cents_per_word = 2
 pub const cents_per_letter_saved = 1
 
-pub data Tally { right: Size, misread: Size, missed: Size, stray: Size, letters_saved: Int }
+pub data Tally { right: Size, misread: Size, missed: Size, extra: Size, letters_saved: Int }
 
 pub fn tally(entries: [Entry]) -> Tally {
   claim result.cents() == pay_for(entries)
@@ -15,13 +15,13 @@ pub fn tally(entries: [Entry]) -> Tally {
   claim result.right == entries.count(entry => entry is :right(_, _))
   claim result.misread == entries.count(entry => entry is :misread(_))
   claim result.words() == entries.count(entry => entry.token() is not none)
-  claim result.words() + result.stray == entries.size
+  claim result.words() + result.extra == entries.size
 
   Tally {
     right: entries.count(entry => entry is :right(_, _)),
     misread: entries.count(entry => entry is :misread(_)),
     missed: entries.count(entry => entry is :missed(_)),
-    stray: entries.count(entry => entry is :stray(_, _)),
+    extra: entries.count(entry => entry is :extra(_, _)),
     letters_saved: entries.sum(letters_saved),
   }
 }
@@ -77,9 +77,9 @@ pub table Grade | stamp: Str    | remark: Str {
 
 pub fn Tally.grade(self) -> Grade {
   // He says "not a word out of place" only when that's so.
-  claim (result == :framed) == (@right > 0 and @misread + @missed + @stray == 0)
+  claim (result == :framed) == (@right > 0 and @misread + @missed + @extra == 0)
 
-  places = @words() + @stray
+  places = @words() + @extra
   match if places == 0 { 0 } else { 100 * @right / places } {
     100 => :framed
     85..=99 => :signed

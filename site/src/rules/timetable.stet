@@ -34,7 +34,7 @@ pub proof fn he_gets_faster(pace: Pace, other_pace: Pace, day: Day, other_day: D
 const throat_clearing_ms = 2000
 const fading_after_ms = 4500
 const gone_after_ms = 7000
-pub const grace_ms = 7000
+const grace_ms = 7000
 
 pub type Timetable { starts: List<Int>, speech_ends: Int }
   // He says the words in order, and none of them after he has finished.

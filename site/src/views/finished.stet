@@ -123,7 +123,7 @@ view Wages(day: Day, total: Tally, is_reopened: Bool) {
         <dd>{dollars(total.bonus())}</dd>
       </div>
       <div>
-        <dt>"{total.misread} misread, {total.missed} missed, {total.stray} extra"</dt>
+        <dt>"{total.misread} misread, {total.missed} missed, {total.extra} extra"</dt>
         <dd>"—"</dd>
       </div>
       <div class="total"><dt>"Total"</dt><dd>{dollars(total.cents())}</dd></div>

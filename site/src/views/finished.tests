@@ -17,7 +17,7 @@ test "each misreading is beside what he said and the shortest scrap" {
   expect tab.texts(css(".misread .said")) == ["Captain", "department", "customer"]
   expect tab.texts(css(".misread .shortest")) == ["capi", "dpm", "csor"]
   expect tab.texts(css(".missed")) == ["foreman."]
-  expect tab.texts(css(".stray")) == ["qzx"]
+  expect tab.texts(css(".extra")) == ["qzx"]
 }
 
 test "the scraps that are suggested there really work" {
@@ -127,8 +127,8 @@ test "the page, the table, the wages and the copy all show the marked entries" {
   expect tab.texts(css(".misread .shortest")) == mistakes.filter_map(it => copy it.shortest)
   expect tab.texts(css(".missed"))
     == entries.filter_map(entry => if entry is :missed(token) { token.text() } else { none })
-  expect tab.texts(css(".stray"))
-    == entries.filter_map(entry => if entry is :stray(_, typed) { Text(typed) } else { none })
+  expect tab.texts(css(".extra"))
+    == entries.filter_map(entry => if entry is :extra(_, typed) { Text(typed) } else { none })
   expect tab.texts(css("tbody tr:has(button)")) == mistakes.map(it => {
     easy = easy_scrap(it.token.word, Notebook()) else ""
     "{it.token.word} {it.scrap} {it.typed} {it.shortest else ""} {easy} Teach it"

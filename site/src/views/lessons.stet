@@ -3,12 +3,12 @@ import icons { Icon }
 import widgets/combobox
 import ../game
 import ../rules/notebook { Lesson, max_lessons }
-import ../rules/room { fit_edit }
+import ../rules/capacity { fit_edit }
 import ../rules/scrap { Scrap, Word, without_apostrophes }
 import ../rules/vocabulary { guess, vocabulary }
 
 const most_completions = 6
-const scrap_room = 24
+const scrap_capacity = 24
 
 pub view Lessons(has_pins: Bool = false) {
   live lessons = game.notebook.lessons
@@ -95,7 +95,7 @@ view LessonForm() {
         autocomplete="off"
         autocapitalize="off"
         spellcheck="false"
-        on.input={@scrap = fit_edit(@scrap, value, scrap_room)}
+        on.input={@scrap = fit_edit(@scrap, value, scrap_capacity)}
       />
     </label>
     <label>

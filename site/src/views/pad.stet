@@ -1,8 +1,8 @@
 // The page that the player writes on, which is locked during a pause.
-import ../rules/room { fit_edit }
+import ../rules/capacity { fit_edit }
 import ./carry_on { CarryOn }
 
-const pad_room = 1000
+const pad_capacity = 1000
 
 pub view Pad(edit text: Text, edit is_paused: Bool, on.enter: KeyEvent) {
   fn carry_on() {
@@ -31,7 +31,7 @@ pub view Pad(edit text: Text, edit is_paused: Bool, on.enter: KeyEvent) {
       autocapitalize="off"
       autocorrect="off"
       spellcheck="false"
-      on.input={@text = fit_edit(@text, value, pad_room)}
+      on.input={@text = fit_edit(@text, value, pad_capacity)}
       on.blur={@is_paused = true}
       on.keydown.escape={@is_paused = true}
       on.keydown.enter={press_enter(event)}

@@ -1,12 +1,12 @@
 // A place to try scraps on the typist, with nothing at stake.
 import ../game
-import ../rules/room { fit_edit }
+import ../rules/capacity { fit_edit }
 import ../rules/scrap { scraps_in }
 import ../rules/typist { type_up }
 import ../rules/vocabulary { candidates, vocabulary }
 
 const most_candidates = 6
-const pad_room = 60
+const trial_capacity = 60
 
 pub view Trial(example: Str = "") {
   var pad = Text(example)
@@ -23,7 +23,7 @@ pub view Trial(example: Str = "") {
         autocomplete="off"
         autocapitalize="off"
         spellcheck="false"
-        on.input={@pad = fit_edit(@pad, value, pad_room)}
+        on.input={@pad = fit_edit(@pad, value, trial_capacity)}
       />
     </label>
     <div>

@@ -33,7 +33,7 @@ header { padding-bottom: 10px; border-bottom: 3px double var(--blotter); color: 
 .misread .typed { padding: 0 0.15em; border-radius: 4px; background: #fde3d8; font-weight: bold; }
 .missed { grid-template-rows: 1.2rem 0.9rem; vertical-align: 0.75rem; }
 .missed::after { content: "⌃" / "(missed)"; color: var(--red-pencil); line-height: 1; }
-.stray { text-decoration: line-through 2px var(--red-pencil); }
+.extra { text-decoration: line-through 2px var(--red-pencil); }
 
 .said, .shortest { font: italic 1rem / 1.2rem var(--serif); text-decoration: none; }
 .said { color: var(--red-pencil); }

@@ -66,7 +66,7 @@ view MarkedWord(entry: Entry) {
       </span>
     </span>
     :missed(token) => <span class="mark missed"><ins class="said">{token.text()}</ins></span>
-    :stray(_, _) => <del class="typed stray">{text_of(entry)}</del>
+    :extra(_, _) => <del class="typed extra">{text_of(entry)}</del>
   }
 }
 

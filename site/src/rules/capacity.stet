@@ -4,10 +4,10 @@ import ./scrap { is_apostrophe, without_apostrophes }
 
 // What the box holds once `before` has been edited into `after`. If there isn't room for all that
 // was added, the end of the addition is left out.
-pub fn fit_edit(before: Str, after: Str, room: Int) -> Text {
+pub fn fit_edit(before: Str, after: Str, capacity: Int) -> Text {
   head = after.common_prefix(before)
   tail = after[head.size..].common_suffix(before[head.size..])
-  var kept = Text(head), spare = room - without_apostrophes(head + tail).char_count()
+  var kept = Text(head), spare = capacity - without_apostrophes(head + tail).char_count()
   for c in after[head.size..after.size - tail.size].chars {
     if not is_apostrophe(c) { spare -= 1 }
     if spare < 0 { break }

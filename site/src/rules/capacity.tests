@@ -11,11 +11,11 @@ test "an edit that fits is kept whole, and any other just fills the box" (
   after: Text,
   spare: u8,
 ) {
-  room = without_apostrophes(before).char_count() + spare % 4
-  kept = fit_edit(before, after, room)
-  if without_apostrophes(after).char_count() <= room {
+  capacity = without_apostrophes(before).char_count() + spare % 4
+  kept = fit_edit(before, after, capacity)
+  if without_apostrophes(after).char_count() <= capacity {
     expect kept == after
   } else {
-    expect without_apostrophes(kept).char_count() == room
+    expect without_apostrophes(kept).char_count() == capacity
   }
 }
