@@ -1,4 +1,4 @@
-import test_tabs { css, open_tab, role, wait }
+import test_tabs { BrowserTab, becomes_true, css, open_tab, role, wait }
 import ./helpers { open_week, take_letter, teach, untidy_pad }
 
 with test_tabs
@@ -91,4 +91,27 @@ test "a box for scraps takes as many letters with apostrophes as without, and no
   tab.press("e")
   tab.press("'")
   expect tab.value(box) == "{mark}a".repeat(capacity - 1) + "{mark}b{mark}'"
+}
+
+test "README.md's first letter goes as it says, in a week that's drawn at random" {
+  set_time_limit(120s)
+  tab = open_tab("/")
+  tab.set_frame_rate(4)
+  tab.click("Mute")
+  tab.click("Start the week")
+  take_letter_with_only_dr(tab)
+  expect tab.texts(css(".misread")) == ["Door Dear dea"]
+  tab.click("Teach her dr for dear")
+  tab.click("On to Tuesday")
+  take_letter_with_only_dr(tab)
+  expect tab.texts(css(".typed")) == ["Dear"] and tab.texts(css(".total dd")) == ["$0.04"]
+}
+
+fn take_letter_with_only_dr(tab: BrowserTab) {
+  tab.click("Take the letter")
+  wait(3s)
+  tab.type("Your pad", "dr")
+  expect becomes_true(80s, () => tab.is_visible("Hand it in"))
+  tab.click("Hand it in")
+  wait(10s)
 }

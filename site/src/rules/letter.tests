@@ -56,3 +56,8 @@ test "every word that the boss can say comes out right when it's written in full
 
   expect hidden == []
 }
+
+// README.md's example relies on this.
+test "a lone dr is set against the opening Dear of any letter" (seed: Int, day: Day) {
+  expect mark(compose(seed, day), scraps_in("dr"), Notebook())[0].typed() == "door"
+}
