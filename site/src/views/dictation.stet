@@ -1,6 +1,7 @@
 // The boss talks, and the player writes.
 import router
 import ../game { Assignment }
+import ../rules/capacity { fit_edit }
 import ../rules/pairing { is_all_written, words_covered }
 import ../rules/scrap { finished_scraps_in, scraps_in }
 import ../scene/boss { Mood }
@@ -10,6 +11,8 @@ import ./dictation_clock { dictation_clock }
 import ./pad { Pad }
 import ./pad_footer { PadFooter }
 import ./speech { Speech }
+
+const pad_capacity = 1000
 
 pub view Dictation(assignment: Assignment) {
   var pad = ""
@@ -51,12 +54,20 @@ pub view Dictation(assignment: Assignment) {
     <Speech said={@said} covered={@covered} clock={@clock} is_paused={@is_paused}/>
   </Stage>
   <section class="sheet pad">
-    <Pad text={edit @pad} is_paused={edit @is_paused} on.enter={hand_in_if_finished(value)}/>
+    <Pad
+      text={@pad}
+      is_paused={@is_paused}
+      on.write={@pad = fit_edit(@pad, value, pad_capacity)}
+      on.pause={@is_paused = true}
+      on.carry_on={@is_paused = false}
+      on.enter={hand_in_if_finished(value)}
+    />
     <PadFooter
       words={assignment.tokens.size}
       covered={@covered}
       clock={@clock}
-      is_paused={edit @is_paused}
+      is_paused={@is_paused}
+      on.pause={@is_paused = true}
       on.hand_in={game.hand_in(@pad)}
     />
   </section>

@@ -29,6 +29,6 @@ pub helper dictation_clock(assignment: Assignment, is_paused: Bool, on.time_up) 
       last_frame = frame
     }
 
-    await on.time_up()
+    on.time_up()
   }
 }

@@ -1,12 +1,16 @@
 // The page that the player writes on, which is locked during a pause.
-import ../rules/capacity { fit_edit }
 import ./carry_on { CarryOn }
 
-const pad_capacity = 1000
-
-pub view Pad(edit text: Text, edit is_paused: Bool, on.enter: KeyEvent) {
+pub view Pad(
+  text: Str,
+  is_paused: Bool,
+  on.write: Text,
+  on.pause,
+  on.carry_on,
+  on.enter: KeyEvent,
+) {
   fn carry_on() {
-    @is_paused = false
+    on.carry_on()
 
     // The focus alone might show only a sliver of the pad.
     Window.scroll_into_view("pad")
@@ -23,19 +27,19 @@ pub view Pad(edit text: Text, edit is_paused: Bool, on.enter: KeyEvent) {
       id="pad"
       class="handwriting"
       aria-label="Your pad"
-      value={@text}
-      autofocus={not @is_paused}
-      disabled={@is_paused}
+      value={text}
+      autofocus={not is_paused}
+      disabled={is_paused}
       placeholder="Scribble here…"
       autocomplete="off"
       autocapitalize="off"
       autocorrect="off"
       spellcheck="false"
-      on.input={@text = fit_edit(@text, value, pad_capacity)}
-      on.blur={@is_paused = true}
-      on.keydown.escape={@is_paused = true}
+      on.input={on.write(value)}
+      on.blur={on.pause()}
+      on.keydown.escape={on.pause()}
       on.keydown.enter={press_enter(event)}
     ></textarea>
-    <CarryOn is_paused={@is_paused} on.carry_on={carry_on()}/>
+    <CarryOn is_paused={is_paused} on.carry_on={carry_on()}/>
   </div>
 }

@@ -7,7 +7,8 @@ pub view PadFooter(
   words: Int,
   covered: Int,
   clock: dictation_clock,
-  edit is_paused: Bool,
+  is_paused: Bool,
+  on.pause,
   on.hand_in,
 ) {
   <footer>
@@ -19,7 +20,7 @@ pub view PadFooter(
       <p class="lag">{describe_lag(clock.spoken - covered)}</p>
     }
     // This comes last, so that it stays where it is when he finishes.
-    <button disabled={@is_paused} aria-keyshortcuts="Escape" on.click={@is_paused = true}>
+    <button disabled={is_paused} aria-keyshortcuts="Escape" on.click={on.pause()}>
       <Icon name={icons.pause}/>"Pause"
     </button>
   </footer>
