@@ -14,7 +14,7 @@
 /* The rule for short windows, where writing scrolls the page. His bubble sticks to the top while the
    drawing slides away under it. Everything below the drawing has to fit along with it, so that
    no scrolling can hide his words, and the pad's lines get whatever height is left. */
-:global(main):has(> .pad) :global(.bubble) { position: sticky; top: 0; }
+:global(.bubble:has(> .speech)) { position: sticky; top: 0; }
 
 @media (max-height: 480px) {
   :global(.office):has(.pad) {
